@@ -1,0 +1,97 @@
+// The imaginary clocks: how they drift, and how a correction is applied.
+//
+// A rate is the number of ticks that a clock gains in a day, and is negative if it loses them.
+import json { Json }
+import server/store
+import ./ranges { Span, Tick, ticks_per_day }
+
+// `per_degree` is added to the rate for each degree above `mild`, and `per_day` for each day of
+// age. The rest are bounds, either way, on what's left to chance: the `bias` that a clock is made
+// with, the `wander` that's drawn afresh each time it runs, and how well it's first set.
+pub table Kind | per_degree: Int | per_day: Int | bias: Int | wander: Int | set_within: Int {
+  pendulum     | -80             | 2            | 2_000     | 40          | 3_000
+  quartz       | -20             | 8            | 800       | 240         | 3_000
+  chronometer  | 10              | 60           | 1_500     | 200         | 3_000
+  maser        | 0               | 0            | 0         | 8           | 0
+}
+
+pub Kind is Json
+
+pub const mild = 20
+
+// A correction is fed in at one tick in this many, which is the 500 ppm of a real kernel.
+pub const slew_period = 2_000
+
+pub type Temperature = Int where 0 <= it <= 40
+pub type Correction = Int where -ticks_per_day <= it <= ticks_per_day
+pub type Trim = Int where -43_200 <= it <= 43_200
+pub type Fault = Int where -5_000 <= it <= 5_000
+type Flaw = Int where -2_000 <= it <= 2_000
+type Age = Int where 0 <= it <= 1_000
+
+// The private fields are what the clock's keeper has to work out.
+pub type Timepiece {
+  pub readonly kind: Kind,
+  pub readonly face: Tick,                  // the time that it shows
+  pub readonly age: Age = 0,                // in days
+  pub readonly correction: Correction = 0,  // the ticks that are still to be fed in
+  pub readonly trim: Trim = 0,              // what its keeper adds to its rate
+  bias: Flaw,
+  fault: Fault = 0,  // what the host adds to its rate
+}
+  claim every method { @face >= old @face }
+
+pub Timepiece is store.Row
+
+// Returns a number from -bound to bound.
+pub fn jitter(bound: Int) -> Int {
+  require bound >= 0
+  claim -bound <= result <= bound
+
+  Random.below(2 * bound + 1) - bound
+}
+
+pub fn Timepiece.new(kind: Kind, true_time: Tick) -> Timepiece {
+  Timepiece { kind, face: true_time + jitter(kind.set_within), bias: jitter(kind.bias) }
+}
+
+// What it would show if its correction were all in.
+pub fn Timepiece.corrected_face(self) -> Tick { @face + @correction }
+
+// Replaces what's left of any earlier correction. The face doesn't move until the clock runs.
+pub fn Timepiece.adjust(edit self, correction: Correction, trim: Trim) {
+  claim @face == old @face and @correction == correction and @trim == trim
+
+  @correction = correction
+  @trim = trim
+}
+
+// Begins a new day of the clock's life, in which it has this fault. Any earlier one ends.
+pub fn Timepiece.grow_older(edit self, fault: Fault) {
+  @age += 1
+  @fault = fault
+}
+
+// Lets `elapsed` true ticks pass, and returns the rate that it ran at, apart from its correction.
+pub fn Timepiece.run(edit self, elapsed: Span, temperature: Temperature) -> Int {
+  // Whatever the correction, trim and fault, it keeps within 1% of the true pace.
+  claim 99 * elapsed <= 100 * (@face - old @face) <= 101 * elapsed
+
+  // What's fed in is taken off the correction, which never overshoots.
+  claim @face + @correction
+    == old @face + old @correction + elapsed + result * elapsed / ticks_per_day
+  claim min(old @correction, 0) <= @correction <= max(old @correction, 0)
+
+  rate = @steady_rate(temperature) + jitter(@kind.wander)
+  most = elapsed / slew_period
+  fed_in = Int(@correction).clamp(-most, most)
+  @face += elapsed + rate * elapsed / ticks_per_day + fed_in
+  @correction -= fed_in
+  rate
+}
+
+fn Timepiece.steady_rate(self, temperature: Temperature) -> Int {
+  claim -120_000 <= result <= 120_000
+
+  @bias + @kind.per_degree * (temperature - mild) + @kind.per_day * @age + @trim + @fault
+}
