@@ -1,6 +1,8 @@
-// One game: its settings, and how far it has got.
+// One game: its settings, and its true time, which no other module can read.
 import json { Json }
 import server/store
+import ./islands { Island, Lighthouse }
+import ./ranges { Tick, ticks_per_day }
 
 pub const max_nights = 365
 
@@ -24,10 +26,17 @@ pub type Game {
   pub readonly host: Text,        // a member's id
   pub readonly invitation: Text,  // Whoever has this code may join.
   pub readonly settings: Settings,
+  true_time: Tick,  // at today's sunset, where it stands still while the day is played
 }
 
 pub Game is store.Row
 
 pub fn Game.new(host: Str, invitation: Str, settings: Settings) -> Game {
-  Game { host, invitation, settings }
+  Game { host, invitation, settings, true_time: ticks_per_day + Random.below(ticks_per_day) }
+}
+
+pub fn Game.new_island(self, keeper: Str) -> Island { Island.for_player(keeper, @true_time) }
+
+pub fn Game.new_lighthouse(self, lighthouse: Lighthouse) -> Island {
+  Island.for_lighthouse(lighthouse, @true_time)
 }

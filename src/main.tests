@@ -1,7 +1,9 @@
 // These tests run the real server on a simulated network, disk and clock.
+import json
+import tasks
 import server/access_test { Customer }
 import server/request_search
-import server/scenarios { TestClient, anonymous, as_user, day, kill, start, wait }
+import server/scenarios { Reply, TestClient, anonymous, as_user, day, kill, start, wait }
 
 fn with_server(scenario: fn()) { scenarios.run(main, scenario) }
 
@@ -12,6 +14,25 @@ fn sign_up(name: Str) -> TestClient {
 fn log_in(name: Str) -> TestClient {
   as_user(name)
     .with_login(anonymous().post("/login", "name={name}&password={name}+password", :form))
+}
+
+// A game, with the path that its routes begin with.
+data Class { host: TestClient, path: Text, invitation: Text }
+
+fn start_game(host: TestClient, settings: Str = `{"title":"Spring class"}`) -> Class {
+  started = host.post("/games", settings)
+  Class { host, path: "/games/{started.text_at("id")}", invitation: started.text_at("invitation") }
+}
+
+fn Class.join(self, player: TestClient, name: Str) -> Reply {
+  player.post("/islands", json.object().put("invitation", @invitation).put("name", name).finish())
+}
+
+// Signs up a player, whose island has their name.
+fn Class.new_player(self, name: Str) -> TestClient {
+  player = sign_up(name)
+  expect @join(player, name).status() == 201
+  player
 }
 
 test "a game is started once for each idempotency key, even after a crash" with scenarios {
@@ -36,6 +57,32 @@ test "settings that make no sense are refused" with scenarios {
   })
 }
 
+test "an invitation gives a player one island with three clocks" with scenarios {
+  with_server(() => {
+    class = start_game(sign_up("hana"))
+    (ann, bo) = (class.new_player("ann"), sign_up("bo"))
+    expect ann.get("{class.path}/island").int_at("clocks.size") == 3
+    expect bo.get("{class.path}/island").status() == 404
+
+    expect class.join(ann, "second").text_at("error") == "already_joined"
+    expect class.join(class.host, "hana").text_at("error") == "is_host"
+    expect class.join(bo, "ann").text_at("error") == "name_taken"
+    expect class.join(bo, "gannet").text_at("error") == "name_taken"
+    expect class.join(bo, "Ann").status() == 400
+    expect Class { ..class, invitation: "guess" }.join(bo, "bo").status() == 404
+  })
+}
+
+test "when two players want the same name at once, one gets it" with scenarios {
+  with_server(() => {
+    class = start_game(sign_up("hana"))
+    players = [sign_up("ann"), sign_up("bo")]
+    statuses =
+      simulate(only: [], () => tasks.map_index(2, i => class.join(players[i], "skye").status()))
+    expect statuses.sorted() == [201, 409]
+  })
+}
+
 test "an old session needs the password to delete the account" with scenarios {
   with_server(() => {
     ann = sign_up("ann")
@@ -45,15 +92,19 @@ test "an old session needs the password to delete the account" with scenarios {
   })
 }
 
-// A customer is a host with their game. The next two tests find each route by themselves.
+// A customer is a game, with its host and a player. The next two tests find each route by
+// themselves.
 fn set_up_customer(name: Str) -> Customer {
   (host, spare) = (sign_up(name), log_in(name))
-  Customer { people: [host], leavers: [(spare, spare.new_request("POST", "/logout", ""))] }
+  class =
+    start_game(host, json.object().put("title", name).put("nights", 3).put("allowance", 3).finish())
+  player = class.new_player("{name}-player")
+  Customer { people: [host, player], leavers: [(spare, spare.new_request("POST", "/logout", ""))] }
 }
 
 test "each route keeps games apart" with scenarios {
   set_time_limit(5m)
-  access_test.run(with_server, set_up_customer)
+  access_test.run(with_server, set_up_customer, [:shared_input("POST /islands", "invitation")])
 }
 
 test "no sequence of requests breaks a rule" (seed: request_search.Seed) with scenarios {

@@ -2,15 +2,21 @@
 // would notice if a rule were weakened or removed.
 import ./game { Settings }
 
-// A State in which Hana hosts the game "g".
+// A State in which Hana hosts the game "g", and Ann keeps the island "skye" in it.
 fn sample() -> State {
   var state = State {}
   add_game(edit state, "g")
+  add_island(edit state, "g", "skye", "ann")
   state
 }
 
 fn add_game(edit state: State, id: Str) {
-  state.games.insert(id, Game("hana", "invitation to {id}", Settings { title: id }))
+  state.add_game(id, Game("hana", "invitation to {id}", Settings { title: id }))
+}
+
+fn add_island(edit state: State, id: Str, name: Str, keeper: Str) {
+  game = state.games.get(id) else panic("there's no such game")
+  state.islands.insert((id, name), game.new_island(keeper))
 }
 
 // Returns whether the rules let `user_id` make this edit to the sample.
@@ -27,9 +33,36 @@ test "a member hosts at most 50 games" {
   expect not is_allowed("hana", state => for i in 1..51 { add_game(edit state, "{i}") })
 }
 
-test "a removed member's games are deleted, and nobody else's are" {
-  member = each("hana", "bo")
+test "a game has at most 50 players" {
+  expect is_allowed("bo", state => for i in 1..50 { add_island(edit state, "g", "{i}", "{i}") })
+  expect not is_allowed("bo", state => for i in 1..51 { add_island(edit state, "g", "{i}", "{i}") })
+}
+
+fn join_new_games(edit state: State, count: Int) {
+  for i in 0..count {
+    state.add_game("{i}", Game("host {i}", "{i}", Settings { title: "a" }))
+    add_island(edit state, "{i}", "skye", "ann")
+  }
+}
+
+test "a member keeps at most 500 islands" {
+  expect is_allowed("ann", state => join_new_games(edit state, 499))
+  expect not is_allowed("ann", state => join_new_games(edit state, 500))
+}
+
+test "a host doesn't play" {
+  expect is_allowed("bo", state => add_island(edit state, "g", "mull", "bo"))
+  expect not is_allowed("hana", state => add_island(edit state, "g", "mull", "hana"))
+}
+
+fn without(member: Str) -> State {
   var state = sample(), tx = saved_state.fake_tx(member, Moment.epoch())
-  state.remove_member(edit tx, member)
-  expect state.games.has("g") == (member == "bo")
+  while state.remove_some_of_member(edit tx, member) {}
+  state
+}
+
+test "a removed member's games and islands are deleted, and nobody else's are" {
+  expect without("hana").games.size() == 0 and without("hana").islands.size() == 0
+  expect without("ann").games.size() == 1 and without("ann").islands.size() == 3
+  expect without("bo").games.size() == 1 and without("bo").islands.size() == 4
 }

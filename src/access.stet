@@ -1,0 +1,37 @@
+// Who may do what. Someone who has no part in a game gets 404, as if it didn't exist.
+import error
+import ./game { Game }
+import ./islands { Island }
+import ./state { State }
+
+// The game, for its host or one of its players.
+pub fn game(state: State, member: Str, id: Str) -> Game {
+  found = error.found(state.games.get(id))
+  if found.host != member and state.island_kept_by(member, id) is none { fail error.not_found() }
+  found
+}
+
+// Only the host decides who else is invited.
+pub fn invitation(found: Game, member: Str) -> Text? {
+  if found.host == member { found.invitation } else { none }
+}
+
+// The game that an invitation lets this member join, with its id.
+pub fn invited_to(state: State, member: Str, code: Str) -> (Text, Game) {
+  (id, found) = error.found(state.games.find(it => it.invitation, code))
+  if found.host == member {
+    fail error.forbidden("A host can't keep an island in their own game.", code: "is_host")
+  }
+
+  (id, found)
+}
+
+pub data Seat { game: Game, name: Text, island: Island }
+
+// The member's own island in a game.
+pub fn seat(state: State, member: Str, id: Str) -> Seat {
+  found = game(state, member, id)
+  (name, island) = state.island_kept_by(member, id)
+    else fail error.forbidden("A host has no island.", code: "is_host")
+  Seat { game: found, name, island }
+}

@@ -1,0 +1,57 @@
+// The routes for a player, who keeps an island.
+import error
+import json { Json }
+import server/http { Created, Reply, Request, Response, SignedIn }
+import server/verbs { Verbs }
+import ./access { Seat }
+import ./clocks { Kind }
+import ./islands
+import ./state { database }
+
+pub fn add_routes(edit router: http.Router<Text>) {
+  router.write("POST /islands", join_game)
+  router.read("GET /games/:id/island", show_island)
+}
+
+data ClockView { kind: Kind, face: Int, age: Int, correction: Int, trim: Int }
+data IslandView { game: Text, name: Text, forecast: Int, clocks: List<ClockView> }
+IslandView is Json { writes_null = true }
+
+fn island_view(id: Str, seat: Seat) -> IslandView {
+  island = seat.island
+  IslandView {
+    game: id,
+    name: seat.name,
+    forecast: island.forecast,
+    clocks: island.clocks.map(clock => ClockView {
+      kind: clock.kind,
+      face: clock.face,
+      age: clock.age,
+      correction: clock.correction,
+      trim: clock.trim,
+    }),
+  }
+}
+
+data Joining is Json { invitation: Text, name: islands.Name }
+
+fn join_game(caller: SignedIn<Text>, request: Request, joining: Joining) -> Response {
+  database.write(request, caller, (state, tx) => {
+    (id, game) = access.invited_to(state, tx.user_id, joining.invitation)
+    if state.island_kept_by(tx.user_id, id) is not none {
+      fail error.conflict("You already keep an island in this game.", code: "already_joined")
+    }
+
+    if state.islands.has((id, joining.name)) {
+      fail error.conflict("Another island has that name.", code: "name_taken")
+    }
+
+    island = game.new_island(tx.user_id)
+    state.islands.insert((id, joining.name), island)
+    Created(island_view(id, Seat { game, name: joining.name, island })).respond()
+  })
+}
+
+fn show_island(caller: SignedIn<Text>, request: Request, id: Str) -> IslandView {
+  database.read(request, state => island_view(id, access.seat(state, caller.id, id)))
+}
