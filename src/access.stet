@@ -11,6 +11,18 @@ pub fn game(state: State, member: Str, id: Str) -> Game {
   found
 }
 
+// The game, for its host alone.
+pub fn hosted_game(state: State, member: Str, id: Str) -> Game {
+  claim if succeeds { result.host == member }
+
+  found = game(state, member, id)
+  if found.host != member {
+    fail error.forbidden("Only the host may do that.", code: "not_host")
+  }
+
+  found
+}
+
 // Only the host decides who else is invited.
 pub fn invitation(found: Game, member: Str) -> Text? {
   if found.host == member { found.invitation } else { none }

@@ -12,11 +12,13 @@ import ./accounts
 import ./hosting
 import ./playing
 import ./state { database }
+import ./watching
 
 fn add_routes(edit router: http.Router<Text>) {
   accounts.add_routes(edit router)
   hosting.add_routes(edit router)
   playing.add_routes(edit router)
+  watching.add_routes(edit router)
   router.health("/healthz", () => true)
 }
 

@@ -83,6 +83,32 @@ test "when two players want the same name at once, one gets it" with scenarios {
   })
 }
 
+test "a game is shown to its host and players, and its invitation to the host alone"
+    with scenarios {
+  with_server(() => {
+    class = start_game(sign_up("hana"))
+    (ann, bo) = (class.new_player("ann"), sign_up("bo"))
+    expect class.host.get(class.path).text_at("invitation") == class.invitation
+    expect ann.get(class.path).json_at("lighthouses") == `["albatross","gannet","petrel"]`
+    expect not ann.get(class.path).contains(class.invitation)
+    expect bo.get(class.path).status() == 404
+
+    expect class.host.get("/games").json_at("games.0.is_host") == "true"
+    expect ann.get("/games").json_at("games.0.is_host") == "false"
+    expect bo.get("/games").int_at("games.size") == 0
+  })
+}
+
+test "only its host can delete a game" with scenarios {
+  with_server(() => {
+    class = start_game(sign_up("hana"))
+    ann = class.new_player("ann")
+    expect ann.delete(class.path).status() == 403
+    expect class.host.delete(class.path).status() == 204
+    expect ann.get(class.path).status() == 404 and ann.get("/games").int_at("games.size") == 0
+  })
+}
+
 test "an old session needs the password to delete the account" with scenarios {
   with_server(() => {
     ann = sign_up("ann")
@@ -99,7 +125,11 @@ fn set_up_customer(name: Str) -> Customer {
   class =
     start_game(host, json.object().put("title", name).put("nights", 3).put("allowance", 3).finish())
   player = class.new_player("{name}-player")
-  Customer { people: [host, player], leavers: [(spare, spare.new_request("POST", "/logout", ""))] }
+  Customer {
+    people: [host, player],
+    refused: [(player, "DELETE /games/:id")],
+    leavers: [(spare, spare.new_request("POST", "/logout", ""))],
+  }
 }
 
 test "each route keeps games apart" with scenarios {

@@ -49,6 +49,11 @@ pub fn State.remove_game(edit self, id: Str) {
   _ = @islands.remove_range(:under(id))
 }
 
+// A game's islands, in the order of their names.
+pub fn State.islands_of(self, id: Str) -> List<(Text, Island)> {
+  @islands.all().under(id).map(row => (row.key().1, row.value()))
+}
+
 // The member's island in a game, with its name.
 pub fn State.island_kept_by(self, member: Str, id: Str) -> (Text, Island)? {
   ((_, name), island) = try @islands.find(it => it.seat, (id, member))

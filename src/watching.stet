@@ -1,0 +1,51 @@
+// The routes that a game's host and its players share.
+import json { Json }
+import server/http { Request, SignedIn }
+import server/verbs { Verbs }
+import ./access
+import ./game { Settings }
+import ./state { database, State }
+
+pub fn add_routes(edit router: http.Router<Text>) {
+  router.read("GET /games", list_games)
+  router.read("GET /games/:id", show_game)
+}
+
+data Listed { id: Text, title: Text, is_host: Bool }
+data GameList is Json { games: List<Listed> }
+
+fn list_games(caller: SignedIn<Text>, request: Request) -> GameList {
+  database.read(request, state => {
+    hosted = state.games.all_with_key(it => it.host, caller.id).keys()
+    played = state.islands.all_with_key(it => it.keeper, caller.id).keys().map(((id, _)) => id)
+    GameList {
+      games: (hosted + played).map(id => Listed {
+        id,
+        title: access.game(state, caller.id, id).settings.title,
+        is_host: hosted.has(id),
+      }),
+    }
+  })
+}
+
+data GameView is Json {
+  id: Text,
+  invitation: Text?,
+  settings: Settings,
+  lighthouses: List<Text>,
+  players: List<Text>,
+}
+
+fn show_game(caller: SignedIn<Text>, request: Request, id: Str) -> GameView {
+  database.read(request, state => {
+    game = access.game(state, caller.id, id)
+    all = state.islands_of(id)
+    GameView {
+      id,
+      invitation: access.invitation(game, caller.id),
+      settings: game.settings,
+      lighthouses: all.filter(((_, island)) => island.is_lighthouse()).map(((name, _)) => name),
+      players: all.filter(((_, island)) => not island.is_lighthouse()).map(((name, _)) => name),
+    }
+  })
+}
