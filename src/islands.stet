@@ -1,7 +1,8 @@
-// An island: its clocks and its weather. A player keeps it, unless it's a lighthouse.
+// An island: its clocks, its weather and its claim. A player keeps it, unless it's a lighthouse.
+import json { Json }
 import server/store
-import ./clocks { Kind, Timepiece, jitter }
-import ./ranges { Tick }
+import ./clocks { Correction, Kind, Timepiece, Trim, jitter }
+import ./ranges { Span, Tick }
 
 const name_chars = ascii_set_where(c => c is 'a'..='z' | '0'..='9' | '-')
 
@@ -24,11 +25,22 @@ pub const player_distance = 10
 type Forecast = Int where 5 <= it <= 35
 pub const forecast_error = 3
 
+// "When night falls, the true time will be within `margin` ticks of what this clock shows."
+pub data Claim { clock: Kind, margin: Span }
+pub Claim is Json
+
+// Both of these are honest, for a clock that has just been set and isn't spoiled.
+const first_claim = Claim { clock: :quartz, margin: 5_000 }
+const lighthouse_claim = Claim { clock: :maser, margin: 10 }
+
+pub data NoSuchClock {}
+
 pub type Island {
   pub readonly keeper: Text?,  // a member's id, or none for a lighthouse
   pub readonly distance: Int,
   pub readonly forecast: Forecast,
   pub readonly clocks: List<Timepiece>,
+  pub readonly claimed: Claim,
 }
 
 pub Island is store.Row
@@ -40,6 +52,7 @@ pub fn Island.for_player(keeper: Str, true_time: Tick) -> Island {
     distance: player_distance,
     forecast: clocks.mild + jitter(8),
     clocks: kinds.map(kind => Timepiece(kind, true_time)),
+    claimed: first_claim,
   }
 }
 
@@ -49,7 +62,22 @@ pub fn Island.for_lighthouse(lighthouse: Lighthouse, true_time: Tick) -> Island 
     distance: lighthouse.distance,
     forecast: clocks.mild,
     clocks: [Timepiece(:maser, true_time)],
+    claimed: lighthouse_claim,
   }
 }
 
 pub fn Island.is_lighthouse(self) -> Bool { @keeper is none }
+
+pub fn Island.clock(self, kind: Kind) -> Timepiece {
+  @clocks.first_where(clock => clock.kind == kind) else fail NoSuchClock {}
+}
+
+pub fn Island.adjust(edit self, kind: Kind, correction: Correction?, trim: Trim?) {
+  edit clock = @clocks.first_where(one => one.kind == kind) else fail NoSuchClock {}
+  clock.adjust(correction else clock.correction, trim else clock.trim)
+}
+
+pub fn Island.make_claim(edit self, claimed: Claim) {
+  _ = @clock(claimed.clock)
+  @claimed = claimed
+}

@@ -109,6 +109,39 @@ test "only its host can delete a game" with scenarios {
   })
 }
 
+test "a correction replaces the last one, and doesn't make the face jump" with scenarios {
+  with_server(() => {
+    class = start_game(sign_up("hana"))
+    ann = class.new_player("ann")
+    face = ann.get("{class.path}/island").int_at("clocks.1.face")
+    quartz = "{class.path}/clocks/quartz"
+    expect ann.patch(quartz, `{"correction":-900,"trim":40}`).status() == 200
+    expect ann.patch(quartz, `{"correction":-700}`).status() == 200
+
+    island = ann.get("{class.path}/island")
+    expect island.int_at("clocks.1.face") == face
+    expect island.int_at("clocks.1.correction") == -700 and island.int_at("clocks.1.trim") == 40
+
+    expect ann.patch(quartz, `{"correction":0.5}`).status() == 400
+    expect ann.patch(quartz, `{"trim":-43201}`).status() == 400
+    expect ann.patch("{class.path}/clocks/maser", `{"trim":1}`).status() == 404
+    expect class.host.patch(quartz, `{"trim":1}`).status() == 403
+  })
+}
+
+test "a claim is a whole number of ticks around one of your own clocks" with scenarios {
+  with_server(() => {
+    class = start_game(sign_up("hana"))
+    ann = class.new_player("ann")
+    path = "{class.path}/claim"
+    expect ann.put(path, `{"clock":"pendulum","margin":80}`).status() == 200
+    expect ann.put(path, `{"clock":"pendulum","margin":-1}`).status() == 400
+    expect ann.put(path, `{"clock":"pendulum","margin":1.5}`).status() == 400
+    expect ann.put(path, `{"clock":"maser","margin":1}`).status() == 404
+    expect ann.get("{class.path}/island").json_at("claim") == `{"clock":"pendulum","margin":80}`
+  })
+}
+
 test "an old session needs the password to delete the account" with scenarios {
   with_server(() => {
     ann = sign_up("ann")

@@ -4,18 +4,24 @@ import json { Json }
 import server/http { Created, Reply, Request, Response, SignedIn }
 import server/verbs { Verbs }
 import ./access { Seat }
-import ./clocks { Kind }
-import ./islands
+import ./clocks { Correction, Kind, Trim }
+import ./islands { Claim, Island }
 import ./state { database }
 
 pub fn add_routes(edit router: http.Router<Text>) {
   router.write("POST /islands", join_game)
   router.read("GET /games/:id/island", show_island)
+  router.write("PATCH /games/:id/clocks/:kind", adjust_clock)
+  router.write("PUT /games/:id/claim", make_claim)
 }
 
 data ClockView { kind: Kind, face: Int, age: Int, correction: Int, trim: Int }
-data IslandView { game: Text, name: Text, forecast: Int, clocks: List<ClockView> }
-IslandView is Json { writes_null = true }
+data IslandView { game: Text, name: Text, forecast: Int, clocks: List<ClockView>, claimed: Claim }
+
+IslandView is Json {
+  writes_null = true
+  claimed as "claim"
+}
 
 fn island_view(id: Str, seat: Seat) -> IslandView {
   island = seat.island
@@ -30,6 +36,7 @@ fn island_view(id: Str, seat: Seat) -> IslandView {
       correction: clock.correction,
       trim: clock.trim,
     }),
+    claimed: island.claimed,
   }
 }
 
@@ -54,4 +61,38 @@ fn join_game(caller: SignedIn<Text>, request: Request, joining: Joining) -> Resp
 
 fn show_island(caller: SignedIn<Text>, request: Request, id: Str) -> IslandView {
   database.read(request, state => island_view(id, access.seat(state, caller.id, id)))
+}
+
+// Saves a change to the caller's island, and replies with the island.
+fn change_island(
+  caller: SignedIn<Text>,
+  request: Request,
+  id: Str,
+  change: fn(edit Island) fails islands.NoSuchClock,
+) -> Response {
+  database.write(request, caller, (state, tx) => {
+    var seat = access.seat(state, tx.user_id, id)
+    change(edit seat.island) catch islands.NoSuchClock(_) {
+      fail error.not_found("Your island has no such clock.")
+    }
+
+    state.islands.put((id, seat.name), seat.island)
+    http.json_of(200, island_view(id, seat))
+  })
+}
+
+data Adjustment is Json { correction: Correction?, trim: Trim? }
+
+fn adjust_clock(
+  caller: SignedIn<Text>,
+  request: Request,
+  id: Str,
+  kind: Kind,
+  wanted: Adjustment,
+) -> Response {
+  change_island(caller, request, id, island => island.adjust(kind, wanted.correction, wanted.trim))
+}
+
+fn make_claim(caller: SignedIn<Text>, request: Request, id: Str, claimed: Claim) -> Response {
+  change_island(caller, request, id, island => island.make_claim(claimed))
 }

@@ -84,8 +84,28 @@ pub State is saved_state.Stored {
     })
 
     tx.guard_rule("an island is in a game that its keeper doesn't host", host_is_apart)
+
+    only_keeper = islands.all_changes(before.islands, (_, was, now) => {
+      was is none or now is none or (was?.keeper == some(tx.user_id) and now?.keeper == was?.keeper)
+    })
+
+    tx.guard_rule("only its keeper changes an island", only_keeper)
+
+    only_forward = islands.all_changes(before.islands, (_, was, now) => {
+      if was is some(earlier) and now is some(later) {
+        no_clock_is_behind(later, earlier)
+      } else {
+        true
+      }
+    })
+
+    tx.guard_rule("no clock runs backward", only_forward)
     guard_quotas(before, after, edit tx)
   }
+}
+
+fn no_clock_is_behind(later: Island, earlier: Island) -> Bool {
+  earlier.clocks.all(was => later.clocks.any(now => now.kind == was.kind and now.face >= was.face))
 }
 
 // A request may break these, so each has a message, which is sent with a 409.

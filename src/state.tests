@@ -55,6 +55,26 @@ test "a host doesn't play" {
   expect not is_allowed("hana", state => add_island(edit state, "g", "mull", "hana"))
 }
 
+test "only its keeper changes an island" {
+  member = each("ann", "bo", "hana", "")
+  allowed = is_allowed(member, state => {
+    _ = state.islands.update(("g", "skye"), island => island.adjust(:quartz, 5, none))
+  })
+
+  expect allowed == (member == "ann")
+}
+
+test "no clock runs backward" {
+  expect is_allowed(
+    "ann",
+    state => state.islands.put(("g", "skye"), Island.for_player("ann", 1 << 40)),
+  )
+  expect not is_allowed(
+    "ann",
+    state => state.islands.put(("g", "skye"), Island.for_player("ann", 0)),
+  )
+}
+
 fn without(member: Str) -> State {
   var state = sample(), tx = saved_state.fake_tx(member, Moment.epoch())
   while state.remove_some_of_member(edit tx, member) {}
