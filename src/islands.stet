@@ -1,8 +1,10 @@
-// An island: its clocks, its weather and its claim. A player keeps it, unless it's a lighthouse.
+// An island: its clocks, its weather, its claim and today's readings. A player keeps it, unless
+// it's a lighthouse.
 import json { Json }
 import server/store
 import ./clocks { Correction, Kind, Timepiece, Trim, jitter }
-import ./ranges { Span, Tick }
+import ./links { Distance, Harbor, Reading }
+import ./ranges { Range, Span, Tick }
 
 const name_chars = ascii_set_where(c => c is 'a'..='z' | '0'..='9' | '-')
 
@@ -34,35 +36,41 @@ const first_claim = Claim { clock: :quartz, margin: 5_000 }
 const lighthouse_claim = Claim { clock: :maser, margin: 10 }
 
 pub data NoSuchClock {}
+pub data AllowanceSpent {}
 
 pub type Island {
   pub readonly keeper: Text?,  // a member's id, or none for a lighthouse
-  pub readonly distance: Int,
   pub readonly forecast: Forecast,
   pub readonly clocks: List<Timepiece>,
   pub readonly claimed: Claim,
+  pub readonly readings: List<Reading> = [],
+  harbor: Harbor,
 }
 
 pub Island is store.Row
+
+fn new_harbor(distance: Distance) -> Harbor {
+  Harbor { distance, current: Random.below(links.current_count) }
+}
 
 pub fn Island.for_player(keeper: Str, true_time: Tick) -> Island {
   kinds: List<Kind> = [:pendulum, :quartz, :chronometer]
   Island {
     keeper,
-    distance: player_distance,
     forecast: clocks.mild + jitter(8),
     clocks: kinds.map(kind => Timepiece(kind, true_time)),
     claimed: first_claim,
+    harbor: new_harbor(player_distance),
   }
 }
 
 pub fn Island.for_lighthouse(lighthouse: Lighthouse, true_time: Tick) -> Island {
   Island {
     keeper: none,
-    distance: lighthouse.distance,
     forecast: clocks.mild,
     clocks: [Timepiece(:maser, true_time)],
     claimed: lighthouse_claim,
+    harbor: new_harbor(lighthouse.distance),
   }
 }
 
@@ -80,4 +88,35 @@ pub fn Island.adjust(edit self, kind: Kind, correction: Correction?, trim: Trim?
 pub fn Island.make_claim(edit self, claimed: Claim) {
   _ = @clock(claimed.clock)
   @claimed = claimed
+}
+
+fn Island.claimed_clock(self) -> Timepiece {
+  @clock(@claimed.clock) catch _ { panic("a claim is about one of the island's clocks") }
+}
+
+// What it tells others the time is. Like a real time server, it counts a correction that it's still
+// feeding in.
+fn Island.answer(self) -> Range {
+  ranges.around(@claimed_clock().corrected_face(), @claimed.margin)
+}
+
+// Spends one of the day's `allowance` on a reading from `other`, whose name is `name`.
+pub fn Island.ask(edit self, name: Str, other: Island, allowance: Int) -> Reading {
+  claim fails == ((old @readings).size >= allowance)
+  claim if succeeds { @readings == old @readings + [result] } else { @readings == old @readings }
+
+  // The delays add all of the round trip to the range, and never turn a right answer wrong.
+  claim if succeeds {
+    result.range.latest - result.range.earliest == 2 * other.claimed.margin + result.round_trip
+  }
+
+  claim if succeeds {
+    result.range.earliest <= other.answer().earliest
+      and other.answer().latest <= result.range.latest
+  }
+
+  if @readings.size >= allowance { fail AllowanceSpent {} }
+  reading = links.reading(name, other.answer(), links.draw_trip(@harbor, other.harbor))
+  @readings.push(reading)
+  reading
 }

@@ -35,6 +35,10 @@ fn Class.new_player(self, name: Str) -> TestClient {
   player
 }
 
+fn Class.ask(self, player: TestClient, from: Str) -> Reply {
+  player.post("{@path}/readings", json.object().put("from", from).finish())
+}
+
 test "a game is started once for each idempotency key, even after a crash" with scenarios {
   with_server(() => {
     hana = sign_up("hana").with_header("idempotency-key", "k")
@@ -142,6 +146,59 @@ test "a claim is a whole number of ticks around one of your own clocks" with sce
   })
 }
 
+test "a reading is the other island's claim, widened by the whole round trip" with scenarios {
+  with_server(() => {
+    class = start_game(sign_up("hana"))
+    (ann, bo) = (class.new_player("ann"), class.new_player("bo"))
+    _ = bo.put("{class.path}/claim", `{"clock":"pendulum","margin":80}`)
+    face = bo.patch("{class.path}/clocks/pendulum", `{"correction":9000}`).int_at("clocks.0.face")
+
+    reading = class.ask(ann, "bo")
+    (earliest, latest) = (reading.int_at("range.earliest"), reading.int_at("range.latest"))
+    expect 20 <= reading.int_at("round_trip") <= 40
+    expect latest - earliest == 160 + reading.int_at("round_trip")
+    expect earliest < face + 9_000 - 80 and face + 9_000 + 80 < latest
+  })
+}
+
+test "a request that's refused costs no allowance" with scenarios {
+  with_server(() => {
+    class = start_game(sign_up("hana"))
+    ann = class.new_player("ann")
+    expect class.ask(ann, "ann").status() == 400
+    expect class.ask(ann, "atlantis").status() == 404
+    expect class.ask(class.host, "ann").status() == 403
+    expect ann.get("{class.path}/island").int_at("readings_left") == 6
+  })
+}
+
+test "requests that come at once can't overspend the allowance" with scenarios {
+  with_server(() => {
+    class = start_game(sign_up("hana"), `{"title":"a","allowance":2}`)
+    ann = class.new_player("ann")
+    statuses = simulate(only: [], () => tasks.map_index(4, _ => class.ask(ann, "gannet").status()))
+    expect statuses.sorted() == [201, 201, 409, 409]
+    expect ann.get("{class.path}/island").int_at("readings_left") == 0
+  })
+}
+
+test "whatever fails, a reading that arrived is kept, and a retry costs nothing" with scenarios {
+  with_server(() => {
+    class = start_game(sign_up("hana"))
+    ann = class.new_player("ann")
+    tries = List.filled_by(2, i => ann.with_header("idempotency-key", "key-{i}"))
+    replies = simulate(() => tasks.map_index(2, i => class.ask(tries[i], "gannet")))
+
+    saved = ann.get("{class.path}/island")
+    for reply in replies {
+      if reply.end is :status(201) { expect saved.contains(reply.body) }
+    }
+
+    for client in tries { expect class.ask(client, "gannet").status() == 201 }
+    expect ann.get("{class.path}/island").int_at("readings_left") == 4
+  })
+}
+
 test "an old session needs the password to delete the account" with scenarios {
   with_server(() => {
     ann = sign_up("ann")
@@ -158,6 +215,8 @@ fn set_up_customer(name: Str) -> Customer {
   class =
     start_game(host, json.object().put("title", name).put("nights", 3).put("allowance", 3).finish())
   player = class.new_player("{name}-player")
+  _ = class.ask(player, "gannet")
+  _ = player.patch("{class.path}/clocks/quartz", `{"correction":-5,"trim":3}`)
   Customer {
     people: [host, player],
     refused: [(player, "DELETE /games/:id")],

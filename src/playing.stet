@@ -6,17 +6,28 @@ import server/verbs { Verbs }
 import ./access { Seat }
 import ./clocks { Correction, Kind, Trim }
 import ./islands { Claim, Island }
+import ./links { Reading }
 import ./state { database }
 
 pub fn add_routes(edit router: http.Router<Text>) {
   router.write("POST /islands", join_game)
   router.read("GET /games/:id/island", show_island)
+  router.write("POST /games/:id/readings", ask_for_reading)
   router.write("PATCH /games/:id/clocks/:kind", adjust_clock)
   router.write("PUT /games/:id/claim", make_claim)
 }
 
 data ClockView { kind: Kind, face: Int, age: Int, correction: Int, trim: Int }
-data IslandView { game: Text, name: Text, forecast: Int, clocks: List<ClockView>, claimed: Claim }
+
+data IslandView {
+  game: Text,
+  name: Text,
+  forecast: Int,
+  clocks: List<ClockView>,
+  claimed: Claim,
+  readings_left: Int,
+  readings: List<Reading>,
+}
 
 IslandView is Json {
   writes_null = true
@@ -37,6 +48,8 @@ fn island_view(id: Str, seat: Seat) -> IslandView {
       trim: clock.trim,
     }),
     claimed: island.claimed,
+    readings_left: seat.game.settings.allowance - island.readings.size,
+    readings: island.readings,
   }
 }
 
@@ -61,6 +74,28 @@ fn join_game(caller: SignedIn<Text>, request: Request, joining: Joining) -> Resp
 
 fn show_island(caller: SignedIn<Text>, request: Request, id: Str) -> IslandView {
   database.read(request, state => island_view(id, access.seat(state, caller.id, id)))
+}
+
+data Asking is Json { from: islands.Name }
+
+fn ask_for_reading(caller: SignedIn<Text>, request: Request, id: Str, asking: Asking) -> Response {
+  database.write(request, caller, (state, tx) => {
+    var seat = access.seat(state, tx.user_id, id)
+    if asking.from == seat.name {
+      fail error.bad_request("An island can't ask itself.", code: "own_island")
+    }
+
+    other =
+      state.islands.get((id, asking.from)) else fail error.not_found("No island has that name.")
+    reading = seat.island.ask(
+      asking.from, other, seat.game.settings.allowance,
+    ) catch islands.AllowanceSpent(_) {
+      fail error.conflict("You have had all of today's readings.", code: "allowance_spent")
+    }
+
+    state.islands.put((id, seat.name), seat.island)
+    Created(reading).respond()
+  })
 }
 
 // Saves a change to the caller's island, and replies with the island.

@@ -100,6 +100,14 @@ pub State is saved_state.Stored {
     })
 
     tx.guard_rule("no clock runs backward", only_forward)
+
+    within_allowance = islands.all_changes(before.islands, ((id, _), was, now) => {
+      spent = now?.readings.size else return true
+      games.get(id) is some(game)
+        and (was?.readings.size else 0) <= spent <= game.settings.allowance
+    })
+
+    tx.guard_rule("readings come out of the day's allowance", within_allowance)
     guard_quotas(before, after, edit tx)
   }
 }

@@ -21,7 +21,10 @@ fn add_island(edit state: State, id: Str, name: Str, keeper: Str) {
 
 // Returns whether the rules let `user_id` make this edit to the sample.
 fn is_allowed(user_id: Str, make_edit: fn(edit State)) -> Bool {
-  before = sample()
+  is_allowed_from(sample(), user_id, make_edit)
+}
+
+fn is_allowed_from(before: State, user_id: Str, make_edit: fn(edit State)) -> Bool {
   var after = copy before, tx = saved_state.fake_tx(user_id, Moment.epoch())
   make_edit(edit after)
   saved_state.run_rules(before, after, edit tx)
@@ -73,6 +76,26 @@ test "no clock runs backward" {
     "ann",
     state => state.islands.put(("g", "skye"), Island.for_player("ann", 0)),
   )
+}
+
+// Has Ann take readings, whatever the allowance.
+fn ask(edit state: State, count: Int) {
+  gannet = state.islands.get(("g", "gannet")) else panic("there's no lighthouse")
+  _ = state.islands.update(("g", "skye"), island => {
+    for _ in 0..count {
+      _ = island.ask("gannet", gannet, 99) catch _ { panic("that's too many") }
+    }
+  })
+}
+
+test "readings come out of the day's allowance" {
+  expect is_allowed("ann", state => ask(edit state, 6))
+  expect not is_allowed("ann", state => ask(edit state, 7))
+
+  var spent = sample()
+  fresh = spent.islands.get(("g", "skye")) else panic("there's no island")
+  ask(edit spent, 1)
+  expect not is_allowed_from(spent, "ann", state => state.islands.put(("g", "skye"), fresh))
 }
 
 fn without(member: Str) -> State {
