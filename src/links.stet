@@ -49,3 +49,15 @@ pub fn reading(from: Str, at_sunset: Range, trip: Trip) -> Reading {
   round_trip = trip.way_out + trip.way_back
   Reading { from, round_trip, said, range: ranges.on_arrival(said, round_trip) }
 }
+
+// Each island has one vote, however often it was asked, or a liar could outvote the rest. Its
+// narrowest reading counts, and the latest of those that tie.
+pub fn one_for_each_island(readings: [Reading]) -> List<Reading> {
+  var chosen = Map<Text, Reading>()
+  for one in readings {
+    if chosen.get(one.from) is some(rival) and rival.range.width() < one.range.width() { continue }
+    chosen[one.from] = one
+  }
+
+  chosen.values()
+}

@@ -14,3 +14,19 @@ test "a round trip takes from one to two times the quickest" (here: Harbor, ther
   quickest = here.distance + there.distance
   expect quickest <= trip.way_out + trip.way_back <= 2 * quickest
 }
+
+fn heard(from: Str, middle: Int, round_trip: Span) -> Reading {
+  reading(from, ranges.around(middle, 10), Trip { way_out: round_trip, way_back: 0 })
+}
+
+test "each island's narrowest reading counts, and its latest if they tie" {
+  readings = [
+    heard("a", 0, 30),
+    heard("b", 0, 50),
+    heard("a", 0, 20),
+    heard("a", 0, 40),
+    heard("b", 7, 50),
+  ]
+  expect one_for_each_island(readings) == [heard("a", 0, 20), heard("b", 7, 50)]
+  expect one_for_each_island([]).is_empty()
+}

@@ -199,6 +199,28 @@ test "whatever fails, a reading that arrived is kept, and a retry costs nothing"
   })
 }
 
+test "a liar has one vote however often they're asked, and is outvoted" with scenarios {
+  with_server(() => {
+    class = start_game(sign_up("hana"))
+    (ann, bo) = (class.new_player("ann"), class.new_player("bo"))
+    _ = bo.patch("{class.path}/clocks/quartz", `{"correction":900000}`)
+    expect ann.get("{class.path}/island").json_at("agreement") == "null"
+
+    for name in ["bo", "bo", "bo", "gannet"] { _ = class.ask(ann, name) }
+    split = ann.get("{class.path}/island")
+    expect split.int_at("agreement.asked") == 2 and split.int_at("agreement.votes") == 1
+    expect split.json_at("agreement.majority") == "null"
+    expect split.json_at("clocks.0.suggested_correction") == "null"
+
+    _ = class.ask(ann, "petrel")
+    island = ann.get("{class.path}/island")
+    expect island.int_at("agreement.votes") == 2
+      and island.json_at("agreement.outvoted") == `["bo"]`
+    expect island.int_at("clocks.0.face") + island.int_at("clocks.0.suggested_correction")
+      == (island.int_at("agreement.best.earliest") + island.int_at("agreement.best.latest")) / 2
+  })
+}
+
 test "an old session needs the password to delete the account" with scenarios {
   with_server(() => {
     ann = sign_up("ann")

@@ -5,8 +5,8 @@ import server/http { Created, Reply, Request, Response, SignedIn }
 import server/verbs { Verbs }
 import ./access { Seat }
 import ./clocks { Correction, Kind, Trim }
+import ./island_view { IslandView, describe }
 import ./islands { Claim, Island }
-import ./links { Reading }
 import ./state { database }
 
 pub fn add_routes(edit router: http.Router<Text>) {
@@ -15,42 +15,6 @@ pub fn add_routes(edit router: http.Router<Text>) {
   router.write("POST /games/:id/readings", ask_for_reading)
   router.write("PATCH /games/:id/clocks/:kind", adjust_clock)
   router.write("PUT /games/:id/claim", make_claim)
-}
-
-data ClockView { kind: Kind, face: Int, age: Int, correction: Int, trim: Int }
-
-data IslandView {
-  game: Text,
-  name: Text,
-  forecast: Int,
-  clocks: List<ClockView>,
-  claimed: Claim,
-  readings_left: Int,
-  readings: List<Reading>,
-}
-
-IslandView is Json {
-  writes_null = true
-  claimed as "claim"
-}
-
-fn island_view(id: Str, seat: Seat) -> IslandView {
-  island = seat.island
-  IslandView {
-    game: id,
-    name: seat.name,
-    forecast: island.forecast,
-    clocks: island.clocks.map(clock => ClockView {
-      kind: clock.kind,
-      face: clock.face,
-      age: clock.age,
-      correction: clock.correction,
-      trim: clock.trim,
-    }),
-    claimed: island.claimed,
-    readings_left: seat.game.settings.allowance - island.readings.size,
-    readings: island.readings,
-  }
 }
 
 data Joining is Json { invitation: Text, name: islands.Name }
@@ -68,12 +32,12 @@ fn join_game(caller: SignedIn<Text>, request: Request, joining: Joining) -> Resp
 
     island = game.new_island(tx.user_id)
     state.islands.insert((id, joining.name), island)
-    Created(island_view(id, Seat { game, name: joining.name, island })).respond()
+    Created(describe(id, Seat { game, name: joining.name, island })).respond()
   })
 }
 
 fn show_island(caller: SignedIn<Text>, request: Request, id: Str) -> IslandView {
-  database.read(request, state => island_view(id, access.seat(state, caller.id, id)))
+  database.read(request, state => describe(id, access.seat(state, caller.id, id)))
 }
 
 data Asking is Json { from: islands.Name }
@@ -112,7 +76,7 @@ fn change_island(
     }
 
     state.islands.put((id, seat.name), seat.island)
-    http.json_of(200, island_view(id, seat))
+    http.json_of(200, describe(id, seat))
   })
 }
 

@@ -17,6 +17,12 @@ pub fn Range.holds(self, time: Int) -> Bool { @earliest <= time <= @latest }
 
 pub fn Range.width(self) -> Int { @latest - @earliest }
 
+pub fn Range.middle(self) -> Tick { @earliest + @width() / 2 }
+
+pub fn Range.overlaps(self, other: Range) -> Bool {
+  @earliest <= other.latest and other.earliest <= @latest
+}
+
 pub fn around(middle: Tick, margin: Span) -> Range {
   Range { earliest: middle - margin, latest: middle + margin }
 }

@@ -1,5 +1,7 @@
 expect on_arrival(around(1_000, 10), 70) == Range { earliest: 990, latest: 1_080 }
 expect on_arrival(around(1_000, 0), 0) == Range { earliest: 1_000, latest: 1_000 }
+expect around(0, 5).overlaps(around(each(-10, 10), 5))
+expect not around(0, 5).overlaps(around(each(-11, 11), 5))
 
 test "a narrower range earns more" {
   expect points(around(7, 0), 7) == 1_000
