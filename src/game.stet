@@ -1,7 +1,8 @@
-// One game: its settings, and its true time, which no other module can read.
+// One game: its settings, its days and nights, and its true time, which no other module can read.
 import json { Json }
 import server/store
-import ./islands { Island, Lighthouse }
+import ./clocks { jitter }
+import ./islands { Island, Lighthouse, Outcome, evening }
 import ./ranges { Tick, ticks_per_day }
 
 pub const max_nights = 365
@@ -26,6 +27,7 @@ pub type Game {
   pub readonly host: Text,        // a member's id
   pub readonly invitation: Text,  // Whoever has this code may join.
   pub readonly settings: Settings,
+  pub readonly nights_scored: Size = 0,
   true_time: Tick,  // at today's sunset, where it stands still while the day is played
 }
 
@@ -39,4 +41,32 @@ pub fn Game.new_island(self, keeper: Str) -> Island { Island.for_player(keeper, 
 
 pub fn Game.new_lighthouse(self, lighthouse: Lighthouse) -> Island {
   Island.for_lighthouse(lighthouse, @true_time)
+}
+
+pub fn Game.is_over(self) -> Bool { @nights_scored >= @settings.nights }
+
+// The day that's being played. The first is day 1, and it ends in night 1.
+pub fn Game.day(self) -> Int? {
+  if @is_over() { none } else { @nights_scored + 1 }
+}
+
+// A night's length is secret to within this, so that only a clock can carry the time through it.
+const night_spread = ticks_per_day / 48
+
+// Scores every island's claim, and moves on to the next sunset. Returns each outcome by name.
+pub fn Game.end_day(edit self, edit islands: Map<Text, Island>) -> Map<Text, Outcome> {
+  require not @is_over()
+  claim @nights_scored == old @nights_scored + 1
+
+  nightfall = @true_time + evening
+  night = ticks_per_day - evening + jitter(night_spread)
+  var outcomes = Map<Text, Outcome>()
+  for name, edit island in islands {
+    outcomes[name] = island.pass_evening(nightfall)
+    island.pass_night(nightfall, night)
+  }
+
+  @true_time = nightfall + night
+  @nights_scored += 1
+  outcomes
 }

@@ -4,7 +4,7 @@ import json { Json }
 import server/store
 import ./clocks { Correction, Kind, Timepiece, Trim, jitter }
 import ./links { Distance, Harbor, Reading }
-import ./ranges { Range, Span, Tick }
+import ./ranges { Range, Span, Tick, ticks_per_day }
 
 const name_chars = ascii_set_where(c => c is 'a'..='z' | '0'..='9' | '-')
 
@@ -24,7 +24,9 @@ pub table Lighthouse | distance: Int {
 pub const player_distance = 10
 
 // The real temperature is within `forecast_error` of a forecast.
-type Forecast = Int where 5 <= it <= 35
+type Forecast = Int where coldest <= it <= hottest
+const coldest = 5
+const hottest = 35
 pub const forecast_error = 3
 
 // "When night falls, the true time will be within `margin` ticks of what this clock shows."
@@ -44,6 +46,7 @@ pub type Island {
   pub readonly clocks: List<Timepiece>,
   pub readonly claimed: Claim,
   pub readonly readings: List<Reading> = [],
+  pub readonly score: Int = 0,
   harbor: Harbor,
 }
 
@@ -119,4 +122,56 @@ pub fn Island.ask(edit self, name: Str, other: Island, allowance: Int) -> Readin
   reading = links.reading(name, other.answer(), links.draw_trip(@harbor, other.harbor))
   @readings.push(reading)
   reading
+}
+
+// From sunset, when readings arrive, to nightfall, when claims are scored.
+pub const evening = ticks_per_day / 8
+
+// How a clock did. `error` is how far it was ahead at nightfall, and `rate` is how it ran that
+// evening.
+pub data ClockOutcome { kind: Kind, error: Int, rate: Int }
+
+// How an island did on one night. `range` is what its claim came to.
+pub data Outcome {
+  true_time: Tick,
+  claimed: Claim,
+  range: Range,
+  points: Int,
+  clocks: List<ClockOutcome>,
+}
+
+// Runs the clocks until nightfall, which is at `true_time`, and scores the claim.
+pub fn Island.pass_evening(edit self, true_time: Tick) -> Outcome {
+  claim result.true_time == true_time and result.claimed == old @claimed
+  claim result.range.earliest == @claimed_clock().face - result.claimed.margin
+  claim result.range.latest == @claimed_clock().face + result.claimed.margin
+  claim result.points == ranges.points(result.range, true_time)
+  claim @score == old @score + result.points
+
+  temperature = @forecast + jitter(forecast_error)
+  var ran = List<ClockOutcome>()
+  for edit clock in @clocks {
+    rate = clock.run(evening, temperature)
+    ran.push(ClockOutcome { kind: clock.kind, error: clock.face - true_time, rate })
+  }
+
+  range = ranges.around(@claimed_clock().face, @claimed.margin)
+  points = ranges.points(range, true_time)
+  @score += points
+  Outcome { true_time, claimed: @claimed, range, points, clocks: ran }
+}
+
+// Runs the clocks from `nightfall` to the next sunset, `length` ticks later, and begins a new day.
+pub fn Island.pass_night(edit self, nightfall: Tick, length: Span) {
+  claim @readings.is_empty() and @score == old @score and @claimed == old @claimed
+
+  @readings.clear()
+  @forecast = (@forecast + jitter(4)).clamp(coldest, hottest)
+  temperature = @forecast + jitter(forecast_error)
+  is_lighthouse = @is_lighthouse()
+  for edit clock in @clocks {
+    if is_lighthouse { clock.adjust(nightfall - clock.face, 0) }
+    clock.grow_older(0)
+    _ = clock.run(length, temperature)
+  }
 }

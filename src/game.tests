@@ -1,0 +1,95 @@
+// These play whole games with no server, and can see the true time.
+import ./agreement
+import ./islands { Claim }
+import ./ranges { Range }
+
+// A game with one player, whose island is "skye".
+type Sea { game: Game, islands: Map<Text, Island> }
+
+fn Sea.new(nights: NightCount) -> Sea {
+  game = Game("hana", "invitation", Settings { title: "a", nights })
+  var all = Map.of(Lighthouse.all, one => (Text(one.name), game.new_lighthouse(one)))
+  all["skye"] = game.new_island("ann")
+  Sea { game, islands: all }
+}
+
+fn Sea.skye(self) -> edit Island { @islands.get("skye") else panic("there's no player") }
+
+fn Sea.end_day(edit self) -> Outcome {
+  @game.end_day(edit @islands).get("skye") else panic("the player wasn't scored")
+}
+
+fn Sea.ask_lighthouses(edit self) -> List<Range> {
+  var heard = List<Range>()
+  for lighthouse in Lighthouse.all {
+    other = copy (@islands.get(lighthouse.name) else panic("there's no lighthouse"))
+    heard.push(@skye().ask(lighthouse.name, other, 3).range)
+  }
+
+  heard
+}
+
+test "a lighthouse's reading holds the true time, all through the longest game" {
+  var sea = Sea(max_nights)
+  while not sea.game.is_over() {
+    expect sea.ask_lighthouses().all(range => range.holds(sea.game.true_time))
+    _ = sea.end_day()
+  }
+
+  expect sea.game.nights_scored == 365 and sea.game.day() is none
+}
+
+test "a newcomer's first claim is honest, and left alone it stops being so" {
+  var sea = Sea(max_nights)
+  expect sea.end_day().points == 10
+  while not sea.game.is_over() { _ = sea.end_day() }
+  expect sea.skye().score < 0
+}
+
+test "a night is scored against the true time three hours after sunset" {
+  var sea = Sea(1)
+  sunset = sea.game.true_time
+  outcome = sea.end_day()
+  expect outcome.true_time == sunset + 10_800_000
+  expect outcome.range == ranges.around(outcome.true_time + outcome.clocks[1].error, 5_000)
+}
+
+// Sets the quartz clock by the lighthouses each day, and returns the score after 30 nights.
+fn score_with(margin: ranges.Span, trims: Bool) -> Int {
+  var sea = Sea(30), trim = 0
+  sea.skye().make_claim(Claim { clock: :quartz, margin })
+  while not sea.game.is_over() {
+    found = agreement.find(sea.ask_lighthouses()) else panic("nobody answered")
+    correction = found.best.middle() - sea.skye().clock(:quartz).face
+    sea.skye().adjust(:quartz, correction, trim)
+    rate = sea.end_day().clocks[1].rate
+    if trims { trim -= rate / 2 }
+  }
+
+  sea.skye().score
+}
+
+test "care beats caution, and caution beats boasting" {
+  var careful = 0, cautious = 0, boastful = 0
+  for _ in 0..20 {
+    careful += score_with(90, trims: true)
+    cautious += score_with(300, trims: false)
+    boastful += score_with(5, trims: true)
+  }
+
+  expect careful > cautious > 0 > boastful
+}
+
+test "the wildest corrections never stop a clock, or overflow it" {
+  sign = each(-1, 1)
+  var sea = Sea(max_nights)
+  while not sea.game.is_over() {
+    earlier = copy sea.skye().clocks
+    for clock in earlier {
+      sea.skye().adjust(clock.kind, sign * ticks_per_day, sign * 43_200)
+    }
+
+    _ = sea.end_day()
+    for at, clock in sea.skye().clocks { expect clock.face > earlier[at].face }
+  }
+}
