@@ -23,6 +23,10 @@ pub fn hosted_game(state: State, member: Str, id: Str) -> Game {
   found
 }
 
+pub fn check_not_over(found: Game) {
+  if found.is_over() { fail error.conflict("This game is over.", code: "game_over") }
+}
+
 // Only the host decides who else is invited.
 pub fn invitation(found: Game, member: Str) -> Text? {
   if found.host == member { found.invitation } else { none }
@@ -35,6 +39,7 @@ pub fn invited_to(state: State, member: Str, code: Str) -> (Text, Game) {
     fail error.forbidden("A host can't keep an island in their own game.", code: "is_host")
   }
 
+  check_not_over(found)
   (id, found)
 }
 

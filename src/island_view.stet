@@ -27,6 +27,8 @@ AgreementView is Json { writes_null = true }
 pub data IslandView {
   game: Text,
   name: Text,
+  day: Int?,
+  score: Int,
   forecast: Int,
   clocks: List<ClockView>,
   claimed: Claim,
@@ -46,6 +48,8 @@ pub fn describe(id: Str, seat: Seat) -> IslandView {
   IslandView {
     game: id,
     name: seat.name,
+    day: seat.game.day(),
+    score: island.score,
     forecast: island.forecast,
     clocks: island.clocks.map(clock => describe_clock(clock, agreed)),
     claimed: island.claimed,

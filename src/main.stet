@@ -10,6 +10,7 @@ import server/members
 import server/saved_state
 import ./accounts
 import ./hosting
+import ./nights
 import ./playing
 import ./state { database }
 import ./watching
@@ -17,6 +18,7 @@ import ./watching
 fn add_routes(edit router: http.Router<Text>) {
   accounts.add_routes(edit router)
   hosting.add_routes(edit router)
+  nights.add_routes(edit router)
   playing.add_routes(edit router)
   watching.add_routes(edit router)
   router.health("/healthz", () => true)

@@ -39,6 +39,10 @@ fn Class.ask(self, player: TestClient, from: Str) -> Reply {
   player.post("{@path}/readings", json.object().put("from", from).finish())
 }
 
+fn Class.end_day(self, today: Int) -> Reply {
+  @host.post("{@path}/nights", json.object().put("day", today).finish())
+}
+
 test "a game is started once for each idempotency key, even after a crash" with scenarios {
   with_server(() => {
     hana = sign_up("hana").with_header("idempotency-key", "k")
@@ -221,6 +225,69 @@ test "a liar has one vote however often they're asked, and is outvoted" with sce
   })
 }
 
+test "a night scores each claim, feeds in corrections and renews the allowance" with scenarios {
+  with_server(() => {
+    class = start_game(sign_up("hana"))
+    (ann, abe) = (class.new_player("ann"), class.new_player("abe"))
+    for name in ["gannet", "petrel", "albatross"] { _ = class.ask(ann, name) }
+    correction = ann.get("{class.path}/island").int_at("clocks.1.suggested_correction")
+    _ = ann.patch(
+      "{class.path}/clocks/quartz",
+      json.object().put("correction", correction).finish(),
+    )
+    _ = ann.put("{class.path}/claim", `{"clock":"quartz","margin":450}`)
+    _ = abe.patch("{class.path}/clocks/quartz", `{"correction":-86400000}`)
+    _ = abe.put("{class.path}/claim", `{"clock":"quartz","margin":0}`)
+    expect ann.get("{class.path}/nights/1").status() == 404
+
+    night = class.end_day(1)
+    expect night.text_at("islands.0.name") == "abe" and night.int_at("islands.0.points") == -500
+    expect night.text_at("islands.2.name") == "ann" and night.int_at("islands.2.points") == 100
+    expect night.json_at("islands.0.is_hit") == "false"
+      and night.json_at("islands.2.is_hit") == "true"
+    expect night.int_at("islands.2.range.earliest")
+      == night.int_at("true_time") + night.int_at("islands.2.clocks.1.error") - 450
+    expect ann.get("{class.path}/nights/1").body == night.body
+
+    island = ann.get("{class.path}/island")
+    expect island.int_at("day") == 2 and island.int_at("score") == 100
+    expect island.int_at("readings_left") == 6 and island.int_at("clocks.1.correction") == 0
+  })
+}
+
+test "whatever fails, a day ends once" with scenarios {
+  with_server(() => {
+    class = start_game(sign_up("hana"))
+    ann = class.new_player("ann")
+    expect ann.post("{class.path}/nights", `{"day":1}`).status() == 403
+    replies = simulate(() => tasks.map_index(2, _ => class.end_day(1)))
+
+    again = class.end_day(1)
+    expect (replies + [again]).count(reply => reply.end is :status(201)) <= 1
+    island = ann.get("{class.path}/island")
+    expect island.int_at("day") == 2 and island.int_at("score") == 10
+  })
+}
+
+test "a game that's over can be read, but not played" with scenarios {
+  with_server(() => {
+    class = start_game(sign_up("hana"), `{"title":"a","nights":1}`)
+    ann = class.new_player("ann")
+    expect class.end_day(2).text_at("error") == "not_today"
+    expect class.end_day(1).status() == 201
+    expect ann.get("{class.path}/island").json_at("day") == "null"
+    for refused in [
+      class.end_day(2),
+      class.ask(ann, "gannet"),
+      class.join(sign_up("bo"), "bo"),
+      ann.patch("{class.path}/clocks/quartz", `{"trim":1}`),
+      ann.put("{class.path}/claim", `{"clock":"quartz","margin":1}`),
+    ] {
+      expect refused.text_at("error") == "game_over"
+    }
+  })
+}
+
 test "an old session needs the password to delete the account" with scenarios {
   with_server(() => {
     ann = sign_up("ann")
@@ -237,11 +304,12 @@ fn set_up_customer(name: Str) -> Customer {
   class =
     start_game(host, json.object().put("title", name).put("nights", 3).put("allowance", 3).finish())
   player = class.new_player("{name}-player")
+  _ = class.end_day(1)
   _ = class.ask(player, "gannet")
   _ = player.patch("{class.path}/clocks/quartz", `{"correction":-5,"trim":3}`)
   Customer {
     people: [host, player],
-    refused: [(player, "DELETE /games/:id")],
+    refused: [(player, "DELETE /games/:id"), (player, "POST /games/:id/nights")],
     leavers: [(spare, spare.new_request("POST", "/logout", ""))],
   }
 }

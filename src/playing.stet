@@ -45,6 +45,7 @@ data Asking is Json { from: islands.Name }
 fn ask_for_reading(caller: SignedIn<Text>, request: Request, id: Str, asking: Asking) -> Response {
   database.write(request, caller, (state, tx) => {
     var seat = access.seat(state, tx.user_id, id)
+    access.check_not_over(seat.game)
     if asking.from == seat.name {
       fail error.bad_request("An island can't ask itself.", code: "own_island")
     }
@@ -71,6 +72,7 @@ fn change_island(
 ) -> Response {
   database.write(request, caller, (state, tx) => {
     var seat = access.seat(state, tx.user_id, id)
+    access.check_not_over(seat.game)
     change(edit seat.island) catch islands.NoSuchClock(_) {
       fail error.not_found("Your island has no such clock.")
     }

@@ -2,7 +2,7 @@
 import server/saved_state { Tx }
 import server/store
 import ./game { Game }
-import ./islands { Island, Lighthouse }
+import ./islands { Island, Lighthouse, Outcome }
 
 pub data GameIndexes { host: store.Index<Text>, invitation: store.Index<Text> }
 
@@ -30,6 +30,9 @@ pub type State {
 
   // by game and name
   pub islands: store.Table<(Text, Text), Island, store.InMemory, IslandIndexes> = store.Table(),
+
+  // by game, night and island
+  pub outcomes: store.Table<(Text, Int, Text), Outcome> = store.Table(),
 }
 
 pub State is store.Tables
@@ -44,9 +47,30 @@ pub fn State.add_game(edit self, id: Str, game: Game) {
 }
 
 pub fn State.remove_game(edit self, id: Str) {
-  State { games: _, islands: _ } = self  // A new table won't compile until it's listed here.
+  // A new table won't compile until it's listed here.
+  State { games: _, islands: _, outcomes: _ } = self
   @games.remove(id)
   _ = @islands.remove_range(:under(id))
+  _ = @outcomes.remove_range(:under(id))
+}
+
+fn State.remove_island(edit self, id: Str, name: Str) {
+  game = @games.get(id) else panic("an island is in a game")
+  @islands.remove((id, name))
+  for night in 1..=game.nights_scored { @outcomes.remove((id, night, name)) }
+}
+
+// Scores today's night in a game that isn't over, and returns the night's number.
+pub fn State.end_day(edit self, id: Str) -> Int {
+  var game = @games.get(id) else panic("only a stored game has nights")
+  var all = Map.of_pairs(@islands_of(id))
+  for name, outcome in game.end_day(edit all) {
+    @outcomes.insert((id, game.nights_scored, name), outcome)
+  }
+
+  for name, island in all { @islands.put((id, name), island) }
+  @games.put(id, game)
+  game.nights_scored
 }
 
 // A game's islands, in the order of their names.
@@ -68,8 +92,9 @@ pub fn State.remove_some_of_member(edit self, edit tx: Tx, _member_id: Str) -> B
     return true
   }
 
-  [key] = @islands.all_with_key(it => it.keeper, tx.user_id).limit(1).keys() else return false
-  @islands.remove(key)
+  [(id, name)] =
+    @islands.all_with_key(it => it.keeper, tx.user_id).limit(1).keys() else return false
+  @remove_island(id, name)
   true
 }
 
@@ -77,7 +102,7 @@ pub State is saved_state.Stored {
   keeps_members = true
 
   fn rules(before: State, after: State, edit tx: Tx) {
-    State { games, islands } = after  // A new table won't compile until it's listed here.
+    State { games, islands, outcomes } = after  // A new table won't compile until it's listed here.
 
     host_is_apart = islands.all_changes(before.islands, ((id, _), _, island) => {
       island is none or (games.get(id) is some(game) and island?.keeper != some(game.host))
@@ -85,11 +110,14 @@ pub State is saved_state.Stored {
 
     tx.guard_rule("an island is in a game that its keeper doesn't host", host_is_apart)
 
-    only_keeper = islands.all_changes(before.islands, (_, was, now) => {
-      was is none or now is none or (was?.keeper == some(tx.user_id) and now?.keeper == was?.keeper)
+    only_keeper = islands.all_changes(before.islands, ((id, _), was, now) => {
+      was is none
+        or now is none
+        or (now?.keeper == was?.keeper
+          and (was?.keeper == some(tx.user_id) or night_fell(before, after, id) is not none))
     })
 
-    tx.guard_rule("only its keeper changes an island", only_keeper)
+    tx.guard_rule("only its keeper changes an island by day", only_keeper)
 
     only_forward = islands.all_changes(before.islands, (_, was, now) => {
       if was is some(earlier) and now is some(later) {
@@ -103,13 +131,59 @@ pub State is saved_state.Stored {
 
     within_allowance = islands.all_changes(before.islands, ((id, _), was, now) => {
       spent = now?.readings.size else return true
-      games.get(id) is some(game)
-        and (was?.readings.size else 0) <= spent <= game.settings.allowance
+      spent_before = if night_fell(before, after, id) is none {
+        was?.readings.size else 0
+      } else {
+        0
+      }
+
+      games.get(id) is some(game) and spent_before <= spent <= game.settings.allowance
     })
 
     tx.guard_rule("readings come out of the day's allowance", within_allowance)
+
+    in_order = games.all_changes(before.games, (id, was, now) => {
+      was is none
+        or now is none
+        or now?.nights_scored == was?.nights_scored
+        or night_fell(before, after, id) is not none
+    })
+
+    tx.guard_rule("nights fall one at a time", in_order)
+
+    written_once = outcomes.all_changes(before.outcomes, ((id, night, name), was, now) => {
+      if now is none {
+        not islands.has((id, name))
+      } else {
+        was is none and night_fell(before, after, id) == night
+      }
+    })
+
+    tx.guard_rule(
+      "an outcome is written on its night, and lasts as long as its island",
+      written_once,
+    )
+
+    scores_add_up = islands.all_changes(before.islands, ((id, name), was, now) => {
+      score = now?.score else return true
+      earned = if night_fell(before, after, id) is some(night) {
+        outcomes.get((id, night, name))?.points
+      } else {
+        0
+      }
+
+      earned is some(points) and score == (was?.score else 0) + points
+    })
+
+    tx.guard_rule("a score moves only by a night's points", scores_add_up)
     guard_quotas(before, after, edit tx)
   }
+}
+
+// The night that fell on a game in this change, if one did.
+fn night_fell(before: State, after: State, id: Str) -> Int? {
+  today = try before.games.get(id)?.day()
+  if after.games.get(id)?.nights_scored == today { today } else { none }
 }
 
 fn no_clock_is_behind(later: Island, earlier: Island) -> Bool {
@@ -118,7 +192,7 @@ fn no_clock_is_behind(later: Island, earlier: Island) -> Bool {
 
 // A request may break these, so each has a message, which is sent with a 409.
 fn guard_quotas(before: State, after: State, edit tx: Tx) {
-  State { games, islands } = after
+  State { games, islands, .. } = after
   tx.guard_rule(
     "a member hosts at most 50 games",
     games.all_new_values(

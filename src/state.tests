@@ -58,7 +58,7 @@ test "a host doesn't play" {
   expect not is_allowed("hana", state => add_island(edit state, "g", "mull", "hana"))
 }
 
-test "only its keeper changes an island" {
+test "only its keeper changes an island by day" {
   member = each("ann", "bo", "hana", "")
   allowed = is_allowed(member, state => {
     _ = state.islands.update(("g", "skye"), island => island.adjust(:quartz, 5, none))
@@ -98,14 +98,57 @@ test "readings come out of the day's allowance" {
   expect not is_allowed_from(spent, "ann", state => state.islands.put(("g", "skye"), fresh))
 }
 
-fn without(member: Str) -> State {
-  var state = sample(), tx = saved_state.fake_tx(member, Moment.epoch())
-  while state.remove_some_of_member(edit tx, member) {}
+// The sample, after its first night.
+fn scored() -> State {
+  var state = sample()
+  ask(edit state, 6)
+  _ = state.end_day("g")
   state
 }
 
+test "nights fall one at a time" {
+  expect is_allowed("hana", state => _ = state.end_day("g"))
+  expect not is_allowed("hana", state => for _ in 0..2 { _ = state.end_day("g") })
+
+  fresh = sample().games.get("g") else panic("there's no game")
+  expect not is_allowed_from(scored(), "hana", state => state.games.put("g", fresh))
+}
+
+test "an outcome is written on its night, and lasts as long as its island" {
+  before = scored()
+  key = ("g", 1, "skye")
+  outcome = before.outcomes.get(key) else panic("the night wasn't scored")
+  expect not is_allowed_from(before, "ann", state => state.outcomes.put(key, Outcome {
+    ..outcome,
+    points: 1_000,
+  }))
+
+  expect not is_allowed_from(before, "ann", state => state.outcomes.put(("g", 2, "skye"), outcome))
+  expect not is_allowed_from(before, "ann", state => state.outcomes.remove(key))
+  expect is_allowed_from(before, "ann", state => state.remove_island("g", "skye"))
+  expect is_allowed_from(before, "hana", state => state.remove_game("g"))
+}
+
+test "a score moves only by a night's points" {
+  expect not is_allowed("ann", state => {
+    _ = state.islands.update(("g", "skye"), island => _ = island.pass_evening(0))
+  })
+
+  expect not is_allowed("hana", state => {
+    _ = state.end_day("g")
+    _ = state.outcomes.update(("g", 1, "skye"), outcome => outcome.points += 1)
+  })
+}
+
+// How many games, islands and outcomes are left once a member has been removed.
+fn rows_without(member: Str) -> (Int, Int, Int) {
+  var state = scored(), tx = saved_state.fake_tx(member, Moment.epoch())
+  while state.remove_some_of_member(edit tx, member) {}
+  (state.games.size(), state.islands.size(), state.outcomes.size())
+}
+
 test "a removed member's games and islands are deleted, and nobody else's are" {
-  expect without("hana").games.size() == 0 and without("hana").islands.size() == 0
-  expect without("ann").games.size() == 1 and without("ann").islands.size() == 3
-  expect without("bo").games.size() == 1 and without("bo").islands.size() == 4
+  expect rows_without("hana") == (0, 0, 0)
+  expect rows_without("ann") == (1, 3, 3)
+  expect rows_without("bo") == (1, 4, 4)
 }

@@ -1,0 +1,76 @@
+// The routes that end a day, and that report on a night once it has been scored.
+import error
+import json { Json }
+import server/http { Created, Reply, Request, Response, SignedIn }
+import server/verbs { Verbs }
+import ./access
+import ./clocks { Kind }
+import ./game
+import ./islands { Claim, Outcome }
+import ./ranges { Range }
+import ./state { database, State }
+
+pub fn add_routes(edit router: http.Router<Text>) {
+  router.write("POST /games/:id/nights", end_day)
+  router.read("GET /games/:id/nights/:night", show_night)
+}
+
+data ClockReport { kind: Kind, error: Int, rate: Int }
+
+data IslandReport {
+  name: Text,
+  claimed: Claim,
+  range: Range,
+  is_hit: Bool,
+  points: Int,
+  clocks: List<ClockReport>,
+}
+
+IslandReport is Json { claimed as "claim" }
+data Report is Json { night: Int, true_time: Int, islands: List<IslandReport> }
+
+// Fails with 404 if the night hasn't been scored.
+fn report(state: State, id: Str, night: Int) -> Report {
+  rows = state.outcomes.all().under((id, night)).to_list()
+  (_, first) = error.found(rows.first())
+  Report {
+    night,
+    true_time: first.true_time,
+    islands: rows.map((((_, _, name), outcome)) => report_on(name, outcome)),
+  }
+}
+
+fn report_on(name: Str, outcome: Outcome) -> IslandReport {
+  IslandReport {
+    name,
+    claimed: outcome.claimed,
+    range: outcome.range,
+    is_hit: outcome.range.holds(outcome.true_time),
+    points: outcome.points,
+    clocks: outcome.clocks.map(clock => ClockReport {
+      kind: clock.kind,
+      error: clock.error,
+      rate: clock.rate,
+    }),
+  }
+}
+
+fn show_night(caller: SignedIn<Text>, request: Request, id: Str, night: Int) -> Report {
+  database.read(request, state => {
+    _ = access.game(state, caller.id, id)
+    report(state, id, night)
+  })
+}
+
+// The host says which day they mean, so that a request that's late or repeated can't end the next.
+data Ending is Json { day: game.NightCount }
+
+fn end_day(caller: SignedIn<Text>, request: Request, id: Str, ending: Ending) -> Response {
+  database.write(request, caller, (state, tx) => {
+    hosted = access.hosted_game(state, tx.user_id, id)
+    access.check_not_over(hosted)
+    if hosted.day() != ending.day { fail error.conflict("That isn't today.", code: "not_today") }
+    night = state.end_day(id)
+    Created(report(state, id, night)).respond()
+  })
+}
