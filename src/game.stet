@@ -23,18 +23,27 @@ pub data Settings {
 
 pub Settings is Json
 
+fn Settings.day_length(self) -> Duration { Duration.from_seconds(@day_seconds) }
+
 pub type Game {
   pub readonly host: Text,        // a member's id
   pub readonly invitation: Text,  // Whoever has this code may join.
   pub readonly settings: Settings,
   pub readonly nights_scored: Size = 0,
+  pub readonly ends_at: Moment?,  // when today ends by the wall clock, or none if the game is over
   true_time: Tick,  // at today's sunset, where it stands still while the day is played
 }
 
 pub Game is store.Row
 
-pub fn Game.new(host: Str, invitation: Str, settings: Settings) -> Game {
-  Game { host, invitation, settings, true_time: ticks_per_day + Random.below(ticks_per_day) }
+pub fn Game.new(host: Str, invitation: Str, settings: Settings, now: Moment) -> Game {
+  Game {
+    host,
+    invitation,
+    settings,
+    ends_at: now + settings.day_length(),
+    true_time: ticks_per_day + Random.below(ticks_per_day),
+  }
 }
 
 pub fn Game.new_island(self, keeper: Str) -> Island { Island.for_player(keeper, @true_time) }
@@ -54,10 +63,10 @@ pub fn Game.day(self) -> Int? {
 const night_spread = ticks_per_day / 48
 
 // Scores every island's claim, and moves on to the next sunset. Returns each outcome by name.
-pub fn Game.end_day(edit self, edit islands: Map<Text, Island>) -> Map<Text, Outcome> {
-  require not @is_over()
+pub fn Game.end_day(edit self, edit islands: Map<Text, Island>, now: Moment) -> Map<Text, Outcome> {
   claim @nights_scored == old @nights_scored + 1
 
+  due = @ends_at else panic("a game that's over has no more days")
   nightfall = @true_time + evening
   night = ticks_per_day - evening + jitter(night_spread)
   var outcomes = Map<Text, Outcome>()
@@ -68,5 +77,12 @@ pub fn Game.end_day(edit self, edit islands: Map<Text, Island>) -> Map<Text, Out
 
   @true_time = nightfall + night
   @nights_scored += 1
+  @ends_at = if @is_over() { none } else { next_end(due, now, @settings.day_length()) }
   outcomes
+}
+
+// Days keep to their schedule. But if one ends early, or very late because the server was down, the
+// next starts afresh, so that nobody is scored on a day that they had no time to play.
+fn next_end(due: Moment, now: Moment, length: Duration) -> Moment {
+  if due <= now <= due + length / 10 { due + length } else { now + length }
 }

@@ -7,7 +7,7 @@ import ./ranges { Range }
 type Sea { game: Game, islands: Map<Text, Island> }
 
 fn Sea.new(nights: NightCount) -> Sea {
-  game = Game("hana", "invitation", Settings { title: "a", nights })
+  game = Game("hana", "invitation", Settings { title: "a", nights }, Moment.epoch())
   var all = Map.of(Lighthouse.all, one => (Text(one.name), game.new_lighthouse(one)))
   all["skye"] = game.new_island("ann")
   Sea { game, islands: all }
@@ -16,7 +16,7 @@ fn Sea.new(nights: NightCount) -> Sea {
 fn Sea.skye(self) -> edit Island { @islands.get("skye") else panic("there's no player") }
 
 fn Sea.end_day(edit self) -> Outcome {
-  @game.end_day(edit @islands).get("skye") else panic("the player wasn't scored")
+  @game.end_day(edit @islands, Moment.epoch()).get("skye") else panic("the player wasn't scored")
 }
 
 fn Sea.ask_lighthouses(edit self) -> List<Range> {
@@ -92,4 +92,11 @@ test "the wildest corrections never stop a clock, or overflow it" {
     _ = sea.end_day()
     for at, clock in sea.skye().clocks { expect clock.face > earlier[at].face }
   }
+}
+
+test "days keep to their schedule, unless one ends early or very late" {
+  due = Moment.epoch() + 24h
+  expect next_end(due, due + each(0s, 2s, 144m), 24h) == due + 24h
+  expect next_end(due, due - 5h, 24h) == due + 19h
+  expect next_end(due, due + 100h, 24h) == due + 124h
 }

@@ -17,7 +17,7 @@ data Started is Json { id: Text, invitation: Text, settings: Settings }
 fn start_game(caller: SignedIn<Text>, request: Request, settings: Settings) -> Response {
   database.write(request, caller, (state, tx) => {
     (id, invitation) = (tx.new_id(), codec.hex(Random.bytes(16)))
-    state.add_game(id, Game(tx.user_id, invitation, settings))
+    state.add_game(id, Game(tx.user_id, invitation, settings, tx.now))
     Created(Started { id, invitation, settings }).respond()
   })
 }

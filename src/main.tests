@@ -3,7 +3,9 @@ import json
 import tasks
 import server/access_test { Customer }
 import server/request_search
-import server/scenarios { Reply, TestClient, anonymous, as_user, day, kill, start, wait }
+import server/scenarios {
+  Reply, TestClient, anonymous, as_user, becomes_true, day, kill, start, wait,
+}
 
 fn with_server(scenario: fn()) { scenarios.run(main, scenario) }
 
@@ -266,6 +268,34 @@ test "whatever fails, a day ends once" with scenarios {
     expect (replies + [again]).count(reply => reply.end is :status(201)) <= 1
     island = ann.get("{class.path}/island")
     expect island.int_at("day") == 2 and island.int_at("score") == 10
+  })
+}
+
+test "night falls by itself, until the game is over" with scenarios {
+  with_server(() => {
+    class = start_game(sign_up("hana"), `{"title":"a","nights":2,"day_seconds":3600}`)
+    ann = class.new_player("ann")
+    expect ann.get(class.path).is_time_near("day_ends_at", 1h)
+    wait(59m)
+    expect ann.get(class.path).int_at("day") == 1
+    wait(2m)
+    expect ann.get(class.path).int_at("day") == 2
+    expect class.end_day(1).text_at("error") == "not_today"
+    wait(5h)
+    expect ann.get(class.path).int_at("nights_scored") == 2
+    expect ann.get(class.path).json_at("day_ends_at") == "null"
+  })
+}
+
+test "a week's outage costs one night, and the next day is a whole one" with scenarios {
+  with_server(() => {
+    class = start_game(sign_up("hana"))
+    kill()
+    wait(7 * day)
+    start([])
+    expect becomes_true(5s, () => class.host.get(class.path).int_at("day") == 2)
+    wait(23h)
+    expect class.host.get(class.path).int_at("day") == 2
   })
 }
 

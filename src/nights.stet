@@ -1,7 +1,8 @@
-// The routes that end a day, and that report on a night once it has been scored.
+// Ending a day, when its time is up or the host says so, and reporting on its night.
 import error
 import json { Json }
 import server/http { Created, Reply, Request, Response, SignedIn }
+import server/jobs
 import server/verbs { Verbs }
 import ./access
 import ./clocks { Kind }
@@ -13,6 +14,13 @@ import ./state { database, State }
 pub fn add_routes(edit router: http.Router<Text>) {
   router.write("POST /games/:id/nights", end_day)
   router.read("GET /games/:id/nights/:night", show_night)
+  router.background(() => {
+    jobs.when_due(
+      database,
+      state => state.games.times(it => it.day_ends),
+      (state, tx, id) => { _ = state.end_day(id, tx.now) },
+    )
+  })
 }
 
 data ClockReport { kind: Kind, error: Int, rate: Int }
@@ -70,7 +78,7 @@ fn end_day(caller: SignedIn<Text>, request: Request, id: Str, ending: Ending) ->
     hosted = access.hosted_game(state, tx.user_id, id)
     access.check_not_over(hosted)
     if hosted.day() != ending.day { fail error.conflict("That isn't today.", code: "not_today") }
-    night = state.end_day(id)
+    night = state.end_day(id, tx.now)
     Created(report(state, id, night)).respond()
   })
 }

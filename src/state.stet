@@ -4,12 +4,13 @@ import server/store
 import ./game { Game }
 import ./islands { Island, Lighthouse, Outcome }
 
-pub data GameIndexes { host: store.Index<Text>, invitation: store.Index<Text> }
+pub data GameIndexes { host: store.Index<Text>, invitation: store.Index<Text>, day_ends: store.Due }
 
 pub GameIndexes is store.Indexes<Text, Game> {
   fn add_keys(edit self, _id: Text, game: Game) {
     @host.add(game.host)
     @invitation.add_unique(game.invitation)
+    @day_ends.add(game.ends_at)
   }
 }
 
@@ -61,10 +62,10 @@ fn State.remove_island(edit self, id: Str, name: Str) {
 }
 
 // Scores today's night in a game that isn't over, and returns the night's number.
-pub fn State.end_day(edit self, id: Str) -> Int {
+pub fn State.end_day(edit self, id: Str, now: Moment) -> Int {
   var game = @games.get(id) else panic("only a stored game has nights")
   var all = Map.of_pairs(@islands_of(id))
-  for name, outcome in game.end_day(edit all) {
+  for name, outcome in game.end_day(edit all, now) {
     @outcomes.insert((id, game.nights_scored, name), outcome)
   }
 
@@ -150,6 +151,12 @@ pub State is saved_state.Stored {
     })
 
     tx.guard_rule("nights fall one at a time", in_order)
+
+    on_time = games.all_old_rows(before.games, game => {
+      game.host == tx.user_id or (game.ends_at is some(due) and due <= tx.now)
+    })
+
+    tx.guard_rule("only the host ends a day early", on_time)
 
     written_once = outcomes.all_changes(before.outcomes, ((id, night, name), was, now) => {
       if now is none {

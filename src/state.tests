@@ -11,7 +11,7 @@ fn sample() -> State {
 }
 
 fn add_game(edit state: State, id: Str) {
-  state.add_game(id, Game("hana", "invitation to {id}", Settings { title: id }))
+  state.add_game(id, Game("hana", "invitation to {id}", Settings { title: id }, Moment.epoch()))
 }
 
 fn add_island(edit state: State, id: Str, name: Str, keeper: Str) {
@@ -43,7 +43,7 @@ test "a game has at most 50 players" {
 
 fn join_new_games(edit state: State, count: Int) {
   for i in 0..count {
-    state.add_game("{i}", Game("host {i}", "{i}", Settings { title: "a" }))
+    state.add_game("{i}", Game("host {i}", "{i}", Settings { title: "a" }, Moment.epoch()))
     add_island(edit state, "{i}", "skye", "ann")
   }
 }
@@ -102,16 +102,20 @@ test "readings come out of the day's allowance" {
 fn scored() -> State {
   var state = sample()
   ask(edit state, 6)
-  _ = state.end_day("g")
+  _ = state.end_day("g", Moment.epoch())
   state
 }
 
 test "nights fall one at a time" {
-  expect is_allowed("hana", state => _ = state.end_day("g"))
-  expect not is_allowed("hana", state => for _ in 0..2 { _ = state.end_day("g") })
+  expect is_allowed("hana", state => _ = state.end_day("g", Moment.epoch()))
+  expect not is_allowed("hana", state => for _ in 0..2 { _ = state.end_day("g", Moment.epoch()) })
 
   fresh = sample().games.get("g") else panic("there's no game")
   expect not is_allowed_from(scored(), "hana", state => state.games.put("g", fresh))
+}
+
+test "only the host ends a day early" {
+  expect not is_allowed(each("ann", ""), state => _ = state.end_day("g", Moment.epoch()))
 }
 
 test "an outcome is written on its night, and lasts as long as its island" {
@@ -135,7 +139,7 @@ test "a score moves only by a night's points" {
   })
 
   expect not is_allowed("hana", state => {
-    _ = state.end_day("g")
+    _ = state.end_day("g", Moment.epoch())
     _ = state.outcomes.update(("g", 1, "skye"), outcome => outcome.points += 1)
   })
 }

@@ -28,13 +28,18 @@ fn list_games(caller: SignedIn<Text>, request: Request) -> GameList {
   })
 }
 
-data GameView is Json {
+data GameView {
   id: Text,
   invitation: Text?,
   settings: Settings,
+  nights_scored: Int,
+  day: Int?,
+  day_ends_at: Moment?,
   lighthouses: List<Text>,
   players: List<Text>,
 }
+
+GameView is Json { writes_null = true }
 
 fn show_game(caller: SignedIn<Text>, request: Request, id: Str) -> GameView {
   database.read(request, state => {
@@ -44,6 +49,9 @@ fn show_game(caller: SignedIn<Text>, request: Request, id: Str) -> GameView {
       id,
       invitation: access.invitation(game, caller.id),
       settings: game.settings,
+      nights_scored: game.nights_scored,
+      day: game.day(),
+      day_ends_at: game.ends_at,
       lighthouses: all.filter(((_, island)) => island.is_lighthouse()).map(((name, _)) => name),
       players: all.filter(((_, island)) => not island.is_lighthouse()).map(((name, _)) => name),
     }
