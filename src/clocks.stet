@@ -72,6 +72,9 @@ pub fn Timepiece.grow_older(edit self, fault: Fault) {
   @fault = fault
 }
 
+// This is a secret until the night is scored, so package.stet limits who may ask.
+pub fn Timepiece.secret_fault(self) -> Fault { @fault }
+
 // Lets `elapsed` true ticks pass, and returns the rate that it ran at, apart from its correction.
 pub fn Timepiece.run(edit self, elapsed: Span, temperature: Temperature) -> Int {
   // Whatever the correction, trim and fault, it keeps within 1% of the true pace.

@@ -1,8 +1,8 @@
 // One game: its settings, its days and nights, and its true time, which no other module can read.
 import json { Json }
 import server/store
-import ./clocks { jitter }
-import ./islands { Island, Lighthouse, Outcome, evening }
+import ./clocks { Fault, Kind, jitter }
+import ./islands { Island, Lighthouse, Name, Outcome, evening }
 import ./ranges { Tick, ticks_per_day }
 
 pub const max_nights = 365
@@ -25,12 +25,18 @@ pub Settings is Json
 
 fn Settings.day_length(self) -> Duration { Duration.from_seconds(@day_seconds) }
 
+// An order to add `rate` to one clock's own, from tonight until tomorrow's nightfall. It never
+// starts sooner, so that players get a day's readings in which to notice it.
+pub data Spoil { island: Name, clock: Kind, rate: Fault }
+pub Spoil is Json
+
 pub type Game {
   pub readonly host: Text,        // a member's id
   pub readonly invitation: Text,  // Whoever has this code may join.
   pub readonly settings: Settings,
   pub readonly nights_scored: Size = 0,
   pub readonly ends_at: Moment?,  // when today ends by the wall clock, or none if the game is over
+  spoil: Spoil? = none,
   true_time: Tick,  // at today's sunset, where it stands still while the day is played
 }
 
@@ -59,6 +65,21 @@ pub fn Game.day(self) -> Int? {
   if @is_over() { none } else { @nights_scored + 1 }
 }
 
+// Tonight's spoil, which only the host is told.
+pub fn Game.spoil_shown_to(self, member: Str) -> Spoil? {
+  claim result == if member == @host { @spoil } else { none }
+
+  if member == @host { @spoil } else { none }
+}
+
+// Replaces any earlier order, so at most one clock is spoiled in a night.
+pub fn Game.order_spoil(edit self, spoil: Spoil?) { @spoil = spoil }
+
+fn Game.fault_for(self, name: Str) -> (Kind, Fault)? {
+  spoil = try @spoil
+  if spoil.island == name { (spoil.clock, spoil.rate) } else { none }
+}
+
 // A night's length is secret to within this, so that only a clock can carry the time through it.
 const night_spread = ticks_per_day / 48
 
@@ -72,10 +93,11 @@ pub fn Game.end_day(edit self, edit islands: Map<Text, Island>, now: Moment) -> 
   var outcomes = Map<Text, Outcome>()
   for name, edit island in islands {
     outcomes[name] = island.pass_evening(nightfall)
-    island.pass_night(nightfall, night)
+    island.pass_night(nightfall, night, @fault_for(name))
   }
 
   @true_time = nightfall + night
+  @spoil = none
   @nights_scored += 1
   @ends_at = if @is_over() { none } else { next_end(due, now, @settings.day_length()) }
   outcomes

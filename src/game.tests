@@ -100,3 +100,27 @@ test "days keep to their schedule, unless one ends early or very late" {
   expect next_end(due, due - 5h, 24h) == due + 19h
   expect next_end(due, due + 100h, 24h) == due + 124h
 }
+
+test "a spoiled lighthouse lies for one day, and is outvoted" {
+  var sea = Sea(3)
+  sea.game.order_spoil(Spoil { island: "gannet", clock: :maser, rate: each(-5_000, 5_000) })
+  expect sea.ask_lighthouses().all(range => range.holds(sea.game.true_time))
+  _ = sea.end_day()
+
+  heard = sea.ask_lighthouses()
+  expect heard.map(range => range.holds(sea.game.true_time)) == [false, true, true]
+  expect agreement.find(heard)?.best.holds(sea.game.true_time) == true
+  _ = sea.end_day()
+  expect sea.ask_lighthouses().all(range => range.holds(sea.game.true_time))
+}
+
+test "whatever the host spoils, a majority of the lighthouses hold the true time" (
+  spoils: List<(Lighthouse, Fault)>,
+) {
+  var sea = Sea(max_nights)
+  for (lighthouse, rate) in spoils.first_items(max_nights - 1) {
+    sea.game.order_spoil(Spoil { island: lighthouse.name, clock: :maser, rate })
+    _ = sea.end_day()
+    expect agreement.find(sea.ask_lighthouses())?.majority?.holds(sea.game.true_time) == true
+  }
+}

@@ -1,15 +1,21 @@
 // The routes for a game's host.
 import codec
+import error
 import json { Json }
 import server/http { Created, Reply, Request, Response, SignedIn }
 import server/verbs { Verbs }
 import ./access
-import ./game { Game, Settings }
+import ./game { Game, Settings, Spoil }
 import ./state { database }
 
 pub fn add_routes(edit router: http.Router<Text>) {
   router.write("POST /games", start_game)
   router.write("DELETE /games/:id", delete_game)
+  router.read("GET /games/:id/spoil", show_spoil)
+
+  // allow(mass-assignment): The host is meant to choose every part of a spoil.
+  router.write("PUT /games/:id/spoil", order_spoil)
+  router.write("DELETE /games/:id/spoil", cancel_spoil)
 }
 
 data Started is Json { id: Text, invitation: Text, settings: Settings }
@@ -26,6 +32,44 @@ fn delete_game(caller: SignedIn<Text>, request: Request, id: Str) -> Response {
   database.write(request, caller, (state, tx) => {
     _ = access.hosted_game(state, tx.user_id, id)
     state.remove_game(id)
+    http.empty(204)
+  })
+}
+
+data Plan { spoil: Spoil? }
+Plan is Json { writes_null = true }
+
+fn show_spoil(caller: SignedIn<Text>, request: Request, id: Str) -> Plan {
+  database.read(request, state => Plan {
+    spoil: access.hosted_game(state, caller.id, id).spoil_shown_to(caller.id),
+  })
+}
+
+fn order_spoil(caller: SignedIn<Text>, request: Request, id: Str, spoil: Spoil) -> Response {
+  database.write(request, caller, (state, tx) => {
+    var hosted = access.hosted_game(state, tx.user_id, id)
+    access.check_not_over(hosted)
+    if hosted.day() == hosted.settings.nights {
+      fail error.conflict(
+        "Tonight is the last night, so a spoil would do nothing.",
+        code: "last_day",
+      )
+    }
+
+    target =
+      state.islands.get((id, spoil.island)) else fail error.not_found("No island has that name.")
+    _ = target.clock(spoil.clock) catch _ { fail error.not_found("That island has no such clock.") }
+    hosted.order_spoil(spoil)
+    state.games.put(id, hosted)
+    http.json_of(200, Plan { spoil })
+  })
+}
+
+fn cancel_spoil(caller: SignedIn<Text>, request: Request, id: Str) -> Response {
+  database.write(request, caller, (state, tx) => {
+    var hosted = access.hosted_game(state, tx.user_id, id)
+    hosted.order_spoil(none)
+    state.games.put(id, hosted)
     http.empty(204)
   })
 }

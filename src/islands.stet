@@ -2,7 +2,7 @@
 // it's a lighthouse.
 import json { Json }
 import server/store
-import ./clocks { Correction, Kind, Timepiece, Trim, jitter }
+import ./clocks { Correction, Fault, Kind, Timepiece, Trim, jitter }
 import ./links { Distance, Harbor, Reading }
 import ./ranges { Range, Span, Tick, ticks_per_day }
 
@@ -129,7 +129,7 @@ pub const evening = ticks_per_day / 8
 
 // How a clock did. `error` is how far it was ahead at nightfall, and `rate` is how it ran that
 // evening.
-pub data ClockOutcome { kind: Kind, error: Int, rate: Int }
+pub data ClockOutcome { kind: Kind, error: Int, rate: Int, fault: Fault }
 
 // How an island did on one night. `range` is what its claim came to.
 pub data Outcome {
@@ -152,7 +152,12 @@ pub fn Island.pass_evening(edit self, true_time: Tick) -> Outcome {
   var ran = List<ClockOutcome>()
   for edit clock in @clocks {
     rate = clock.run(evening, temperature)
-    ran.push(ClockOutcome { kind: clock.kind, error: clock.face - true_time, rate })
+    ran.push(ClockOutcome {
+      kind: clock.kind,
+      error: clock.face - true_time,
+      rate,
+      fault: clock.secret_fault(),
+    })
   }
 
   range = ranges.around(@claimed_clock().face, @claimed.margin)
@@ -162,7 +167,8 @@ pub fn Island.pass_evening(edit self, true_time: Tick) -> Outcome {
 }
 
 // Runs the clocks from `nightfall` to the next sunset, `length` ticks later, and begins a new day.
-pub fn Island.pass_night(edit self, nightfall: Tick, length: Span) {
+// `spoiled` is a clock that has a fault until the next nightfall, if any does.
+pub fn Island.pass_night(edit self, nightfall: Tick, length: Span, spoiled: (Kind, Fault)?) {
   claim @readings.is_empty() and @score == old @score and @claimed == old @claimed
 
   @readings.clear()
@@ -171,7 +177,7 @@ pub fn Island.pass_night(edit self, nightfall: Tick, length: Span) {
   is_lighthouse = @is_lighthouse()
   for edit clock in @clocks {
     if is_lighthouse { clock.adjust(nightfall - clock.face, 0) }
-    clock.grow_older(0)
+    clock.grow_older(if spoiled is some((kind, fault)) and kind == clock.kind { fault } else { 0 })
     _ = clock.run(length, temperature)
   }
 }

@@ -3,6 +3,7 @@ import json
 import tasks
 import server/access_test { Customer }
 import server/request_search
+import server/two_worlds
 import server/scenarios {
   Reply, TestClient, anonymous, as_user, becomes_true, day, kill, start, wait,
 }
@@ -299,6 +300,53 @@ test "a week's outage costs one night, and the next day is a whole one" with sce
   })
 }
 
+const anns_quartz = `{"island":"ann","clock":"quartz","rate":-4000}`
+
+test "a spoil starts after tonight's scores, and is named in tomorrow's" with scenarios {
+  with_server(() => {
+    class = start_game(sign_up("hana"))
+    ann = class.new_player("ann")
+    expect class.host.put("{class.path}/spoil", anns_quartz).status() == 200
+    expect class.host.get("{class.path}/spoil").json_at("spoil") == anns_quartz
+    expect ann.get("{class.path}/spoil").status() == 403
+
+    (first, second, third) = (class.end_day(1), class.end_day(2), class.end_day(3))
+    expect second.int_at("islands.1.clocks.1.spoiled_by") == -4_000
+    expect second.int_at("islands.1.clocks.1.rate")
+      < first.int_at("islands.1.clocks.1.rate") - 3_000
+    expect [first, second, third].map(night => night.body.count("spoiled_by")) == [0, 1, 0]
+  })
+}
+
+test "a spoil needs a real clock and a day to act in, and can be called off" with scenarios {
+  with_server(() => {
+    class = start_game(sign_up("hana"), `{"title":"a","nights":2}`)
+    path = "{class.path}/spoil"
+    expect class.host.put(path, anns_quartz).status() == 404
+    _ = class.new_player("ann")
+    expect class.host.put(path, anns_quartz.replace("quartz", "maser")).status() == 404
+    expect class.host.put(path, anns_quartz.replace("4000", "5001")).status() == 400
+    expect class.host.put(path, anns_quartz).status() == 200
+    expect class.host.delete(path).status() == 204
+    _ = class.end_day(1)
+    expect class.host.put(path, anns_quartz).text_at("error") == "last_day"
+    expect not class.end_day(2).contains("spoiled_by")
+  })
+}
+
+// The scene runs twice, with the spoil and without it, and players have to be sent just the same.
+test "no player can tell that a spoil has been ordered" with scenarios {
+  two_worlds.run(with_server, worlds => {
+    class = start_game(sign_up("hana"))
+    ann = class.new_player("ann")
+    _ = worlds.secretly(
+      owner: class.host,
+      outsiders: [ann, anonymous()],
+      () => class.host.put("{class.path}/spoil", anns_quartz),
+    )
+  })
+}
+
 test "a game that's over can be read, but not played" with scenarios {
   with_server(() => {
     class = start_game(sign_up("hana"), `{"title":"a","nights":1}`)
@@ -335,11 +383,26 @@ fn set_up_customer(name: Str) -> Customer {
     start_game(host, json.object().put("title", name).put("nights", 3).put("allowance", 3).finish())
   player = class.new_player("{name}-player")
   _ = class.end_day(1)
+  for (island, clock) in [
+    ("gannet", "maser"),
+    ("{name}-player", "quartz"),
+    ("{name}-player", "chronometer"),
+  ] {
+    _ = host.put(
+      "{class.path}/spoil",
+      json.object().put("island", island).put("clock", clock).put("rate", 900).finish(),
+    )
+  }
+
   _ = class.ask(player, "gannet")
   _ = player.patch("{class.path}/clocks/quartz", `{"correction":-5,"trim":3}`)
   Customer {
     people: [host, player],
-    refused: [(player, "DELETE /games/:id"), (player, "POST /games/:id/nights")],
+    refused: [
+      (player, "DELETE /games/:id"),
+      (player, "POST /games/:id/nights"),
+      (player, "/games/:id/spoil"),
+    ],
     leavers: [(spare, spare.new_request("POST", "/logout", ""))],
   }
 }

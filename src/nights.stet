@@ -23,7 +23,7 @@ pub fn add_routes(edit router: http.Router<Text>) {
   })
 }
 
-data ClockReport { kind: Kind, error: Int, rate: Int }
+data ClockReport { kind: Kind, error: Int, rate: Int, spoiled_by: Int? }
 
 data IslandReport {
   name: Text,
@@ -59,6 +59,7 @@ fn report_on(name: Str, outcome: Outcome) -> IslandReport {
       kind: clock.kind,
       error: clock.error,
       rate: clock.rate,
+      spoiled_by: if clock.fault == 0 { none } else { clock.fault },
     }),
   }
 }

@@ -156,7 +156,7 @@ pub State is saved_state.Stored {
       game.host == tx.user_id or (game.ends_at is some(due) and due <= tx.now)
     })
 
-    tx.guard_rule("only the host ends a day early", on_time)
+    tx.guard_rule("until a day's time is up, only the host changes a game", on_time)
 
     written_once = outcomes.all_changes(before.outcomes, ((id, night, name), was, now) => {
       if now is none {

@@ -1,6 +1,6 @@
 // These tests break each rule in `State.rules` on purpose. The routes never do, so nothing else
 // would notice if a rule were weakened or removed.
-import ./game { Settings }
+import ./game { Settings, Spoil }
 
 // A State in which Hana hosts the game "g", and Ann keeps the island "skye" in it.
 fn sample() -> State {
@@ -114,7 +114,15 @@ test "nights fall one at a time" {
   expect not is_allowed_from(scored(), "hana", state => state.games.put("g", fresh))
 }
 
-test "only the host ends a day early" {
+test "until a day's time is up, only the host changes a game" {
+  expect not is_allowed("ann", state => {
+    _ = state.games.update("g", one => one.order_spoil(Spoil {
+      island: "gannet",
+      clock: :maser,
+      rate: 9,
+    }))
+  })
+
   expect not is_allowed(each("ann", ""), state => _ = state.end_day("g", Moment.epoch()))
 }
 
