@@ -258,6 +258,19 @@ test "a night scores each claim, feeds in corrections and renews the allowance" 
   })
 }
 
+test "the standings put the best first, and players who tie share a place" with scenarios {
+  with_server(() => {
+    class = start_game(sign_up("hana"))
+    abe = class.new_player("abe")
+    for name in ["cy", "bo"] { _ = class.new_player(name) }
+    _ = abe.put("{class.path}/claim", `{"clock":"quartz","margin":86400000}`)
+    _ = class.end_day(1)
+    expect abe.get(class.path).json_at("standings")
+      == `[{"place":1,"name":"bo","score":10},{"place":1,"name":"cy","score":10},`
+        + `{"place":3,"name":"abe","score":1}]`
+  })
+}
+
 test "whatever fails, a day ends once" with scenarios {
   with_server(() => {
     class = start_game(sign_up("hana"))

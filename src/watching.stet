@@ -4,6 +4,7 @@ import server/http { Request, SignedIn }
 import server/verbs { Verbs }
 import ./access
 import ./game { Settings }
+import ./islands { Island }
 import ./state { database, State }
 
 pub fn add_routes(edit router: http.Router<Text>) {
@@ -28,6 +29,20 @@ fn list_games(caller: SignedIn<Text>, request: Request) -> GameList {
   })
 }
 
+data Standing { place: Int, name: Text, score: Int }
+
+// The players, best first. Those who tie share a place.
+fn standings(all: [(Text, Island)]) -> List<Standing> {
+  players = all.filter(((_, island)) => not island.is_lighthouse())
+  players
+    .map(((name, island)) => Standing {
+      place: 1 + players.count(((_, rival)) => rival.score > island.score),
+      name,
+      score: island.score,
+    })
+    .sorted_by(standing => standing.place)
+}
+
 data GameView {
   id: Text,
   invitation: Text?,
@@ -36,7 +51,7 @@ data GameView {
   day: Int?,
   day_ends_at: Moment?,
   lighthouses: List<Text>,
-  players: List<Text>,
+  standings: List<Standing>,
 }
 
 GameView is Json { writes_null = true }
@@ -53,7 +68,7 @@ fn show_game(caller: SignedIn<Text>, request: Request, id: Str) -> GameView {
       day: game.day(),
       day_ends_at: game.ends_at,
       lighthouses: all.filter(((_, island)) => island.is_lighthouse()).map(((name, _)) => name),
-      players: all.filter(((_, island)) => not island.is_lighthouse()).map(((name, _)) => name),
+      standings: standings(all),
     }
   })
 }
