@@ -8,6 +8,7 @@ import server/config
 import server/http
 import server/members
 import server/saved_state
+import server/verbs { Verbs }
 import ./accounts
 import ./hosting
 import ./nights
@@ -15,7 +16,10 @@ import ./playing
 import ./state { database }
 import ./watching
 
+const guide: Str = embed "../GUIDE.md"
+
 fn add_routes(edit router: http.Router<Text>) {
+  router.read("GET /", (_: http.Anyone) => http.text(200, guide))
   accounts.add_routes(edit router)
   hosting.add_routes(edit router)
   nights.add_routes(edit router)

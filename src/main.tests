@@ -7,6 +7,8 @@ import server/two_worlds
 import server/scenarios {
   Reply, TestClient, anonymous, as_user, becomes_true, day, kill, start, wait,
 }
+import ./clocks
+import ./ranges
 
 fn with_server(scenario: fn()) { scenarios.run(main, scenario) }
 
@@ -44,6 +46,21 @@ fn Class.ask(self, player: TestClient, from: Str) -> Reply {
 
 fn Class.end_day(self, today: Int) -> Reply {
   @host.post("{@path}/nights", json.object().put("day", today).finish())
+}
+
+test "anyone can read the guide, whose tables match the game" with scenarios {
+  with_server(() => {
+    page = anonymous().get("/").body
+    for kind in clocks.Kind.all.filter(kind => kind is not :maser) {
+      expect page.contains(
+        "| {kind.name} | {kind.per_degree} | {kind.per_day} | {kind.bias} | {kind.wander} |"
+      )
+    }
+
+    margins: List<ranges.Span> = [0, 25, 50, 200, 450, 5_000]
+    points = margins.map(margin => "{ranges.points(ranges.around(0, margin), 0)}")
+    expect page.contains("| Points | {points.join(" | ")} | {ranges.miss_points} |")
+  })
 }
 
 test "a game is started once for each idempotency key, even after a crash" with scenarios {
@@ -422,7 +439,10 @@ fn set_up_customer(name: Str) -> Customer {
 
 test "each route keeps games apart" with scenarios {
   set_time_limit(5m)
-  access_test.run(with_server, set_up_customer, [:shared_input("POST /islands", "invitation")])
+  access_test.run(with_server, set_up_customer, [
+    :shared_input("POST /islands", "invitation"),
+    :shared_reply("GET /"),
+  ])
 }
 
 test "no sequence of requests breaks a rule" (seed: request_search.Seed) with scenarios {
