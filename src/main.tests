@@ -302,6 +302,27 @@ test "whatever fails, a day ends once" with scenarios {
   })
 }
 
+test "what players do as night falls counts wholly for one day or the next" with scenarios {
+  with_server(() => {
+    class = start_game(sign_up("hana"))
+    (ann, bo) = (class.new_player("ann"), class.new_player("bo"))
+    replies = simulate(only: [], () => tasks.map_index(3, i => match i {
+      0 => class.end_day(1)
+      1 => ann.put("{class.path}/claim", `{"clock":"quartz","margin":9950}`)
+      else => class.ask(bo, "ann")
+    }))
+
+    was_in_time = replies[1].int_at("day") == 1
+    island = ann.get("{class.path}/island")
+    expect island.int_at("score") == if was_in_time { 5 } else { 10 }
+    expect island.int_at("claim.margin") == 9_950 and island.int_at("day") == 2
+
+    // A reading about the second sunset is kept, and one about the first isn't.
+    is_for_today = replies[2].int_at("range.earliest") > replies[0].int_at("true_time")
+    expect bo.get("{class.path}/island").int_at("readings.size") == Int(is_for_today)
+  })
+}
+
 test "night falls by itself, until the game is over" with scenarios {
   with_server(() => {
     class = start_game(sign_up("hana"), `{"title":"a","nights":2,"day_seconds":3600}`)
