@@ -21,7 +21,7 @@ later, which is an eighth of a day. Nobody knows just how long the night will la
 2. **See where they agree.** Each island that you asked has one vote, with its narrowest reading.
    `best` is where most agree, and covers every such place if several tie. `majority` is wider, but
    holds the true time as long as more than half of them were right. Ask three, and one liar can't
-   fool you.
+   pull `majority` off the truth.
 
 3. **Correct a clock.** Its `suggested_correction` would set it to the middle of `best`. A clock never
    jumps. It runs a little fast or slow until the correction is in, by at most 5,400 ticks in an

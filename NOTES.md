@@ -26,3 +26,25 @@ The spec is a short brief. These are the readings that were chosen, and the owne
 5. Nobody gets more readings in a day than the allowance.
 6. Each night is scored once, and its scores never change.
 7. Nobody is told the true time or the spoiled clock early, and nobody else can touch my island.
+
+## Other rules that a user would notice
+
+GUIDE.md has the rules of play. These aren't in it.
+
+- A game has 1 to 365 nights, an allowance of 1 to 50, and days of 10 seconds to a week. Its first
+  day begins when it's started.
+- A game has at most 50 players. A member hosts at most 50 games, and keeps at most 500 islands.
+- An island's name is 1 to 40 lower-case letters, digits or hyphens, and is unique in its game.
+- Anyone with the invitation may join until the game is over. They start with no points, with clocks
+  that are within 3,000 ticks of the truth, and with a claim of 5,000 on the quartz.
+- A correction or a margin is at most 86,400,000 ticks, and a trim at most 43,200 either way.
+- A refused request costs no allowance. Readings and unspent allowance are gone at nightfall.
+- An island answers for free, and as its claim stands at that moment, so a player can mislead others.
+- A day that's ended early, or more than a tenth of a day late, is followed by a whole day from then.
+  So an outage costs one night at most.
+- A request that arrives just after nightfall counts for the new day.
+- A new spoil replaces the night's earlier one. None can be ordered on the last day.
+- Players who tie share a place. Lighthouses are in each night's report, but not in the standings.
+- A game that's over can still be read. To an outsider, a game doesn't exist (404).
+- A player can't leave a game, since rejoining would wipe a bad score. Deleting an account deletes its
+  islands, their outcomes, and the games that it hosts.
