@@ -94,6 +94,8 @@ pub fn Island.make_claim(edit self, claimed: Claim) {
 }
 
 fn Island.claimed_clock(self) -> Timepiece {
+  claim result.kind == @claimed.clock and @clocks.has(result)
+
   @clock(@claimed.clock) catch _ { panic("a claim is about one of the island's clocks") }
 }
 
