@@ -114,11 +114,12 @@ test "a spoiled lighthouse lies for one day, and is outvoted" {
   expect sea.ask_lighthouses().all(range => range.holds(sea.game.true_time))
 }
 
-test "whatever the host spoils, a majority of the lighthouses hold the true time" (
-  spoils: List<(Lighthouse, Fault)>,
-) {
+// A spoil lasts for a day, so a short run reaches every way in which two can meet.
+type Spoils = List<(Lighthouse, Fault)> where it.size <= 16
+
+test "whatever the host spoils, a majority of the lighthouses hold the true time" (spoils: Spoils) {
   var sea = Sea(max_nights)
-  for (lighthouse, rate) in spoils.first_items(max_nights - 1) {
+  for (lighthouse, rate) in spoils {
     sea.game.order_spoil(Spoil { island: lighthouse.name, clock: :maser, rate })
     _ = sea.end_day()
     expect agreement.find(sea.ask_lighthouses())?.majority?.holds(sea.game.true_time) == true
