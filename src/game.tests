@@ -54,6 +54,27 @@ test "a night is scored against the true time three hours after sunset" {
   expect outcome.range == ranges.around(outcome.true_time + outcome.clocks[1].error, 5_000)
 }
 
+// Whether the numbers differ by at least this much.
+fn is_spread(numbers: [Int], by_at_least: Int) -> Bool {
+  numbers.any(high => numbers.any(low => high - low >= by_at_least))
+}
+
+test "the true time can't be told from the rules, a new clock or last night's report" {
+  var first_sunsets = List<Int>(), errors = List<Int>(), night_lengths = List<Int>()
+  kind = each(Kind.pendulum, :quartz, :chronometer)
+  for _ in 0..40 {
+    var sea = Sea(2)
+    first_sunsets.push(sea.game.true_time)
+    errors.push(sea.skye().clock(kind).face - sea.game.true_time)
+    nightfall = sea.end_day().true_time
+    night_lengths.push(sea.game.true_time - nightfall)
+  }
+
+  expect is_spread(first_sunsets, ticks_per_day / 2)
+  expect is_spread(errors, 3_000) and errors.all(error => error.abs() <= 3_000)
+  expect is_spread(night_lengths, 1_800_000)
+}
+
 // Sets the quartz clock by the lighthouses each day, and returns the score after 30 nights.
 fn score_with(margin: ranges.Span, trims: Bool) -> Int {
   var sea = Sea(30), trim = 0

@@ -3,11 +3,14 @@ import json
 import tasks
 import server/access_test { Customer }
 import server/request_search
+import server/rules
 import server/two_worlds
 import server/scenarios {
   Reply, TestClient, anonymous, as_user, becomes_true, day, kill, start, wait,
 }
 import ./clocks
+import ./game { Game }
+import ./state { State }
 import ./ranges
 
 fn with_server(scenario: fn()) { scenarios.run(main, scenario) }
@@ -395,6 +398,142 @@ test "no player can tell that a spoil has been ordered" with scenarios {
       outsiders: [ann, anonymous()],
       () => class.host.put("{class.path}/spoil", anns_quartz),
     )
+  })
+}
+
+test "on the day that a spoil is at work, the other players can't tell" with scenarios {
+  set_time_limit(5m)
+  two_worlds.run(with_server, worlds => {
+    class = start_game(sign_up("hana"))
+    (ann, bo) = (class.new_player("ann"), class.new_player("bo"))
+
+    // Ann answers by her claimed clock, so Bo hears nothing of her quartz.
+    _ = ann.put("{class.path}/claim", `{"clock":"pendulum","margin":5000}`)
+    _ = worlds.secretly(
+      owner: ann,
+      outsiders: [bo, anonymous()],
+      () => class.host.put("{class.path}/spoil", anns_quartz),
+    )
+
+    _ = class.end_day(1)
+    _ = class.ask(bo, "ann")
+  })
+}
+
+// Edits the saved data while the server is down. No request could change a secret and leave every
+// clock's face as it was.
+fn tamper(change: fn(edit State, edit saved_state.Tx)) {
+  kill()
+  with saved_state.Store = database.open_in("data") {
+    database.change(rules.no_caller(), (saved, tx) => change(edit saved, edit tx))
+  }
+
+  start([])
+}
+
+// Gives Ann's quartz a fault, by a night that takes no time.
+fn plant_fault(rate: clocks.Fault) {
+  tamper(
+    (saved, tx) => for key in saved.islands.all().keys().filter(key => key.1 == "ann") {
+      _ = saved.islands.update(key, island => {
+        saved_state.act_as(edit tx, island.keeper else panic("Ann is a player"))
+        island.pass_night(0, 0, (:quartz, rate))
+      })
+    }
+  )
+}
+
+test "nothing but its face tells a player that their own clock is spoiled" with scenarios {
+  set_time_limit(5m)
+  two_worlds.run(with_server, worlds => {
+    class = start_game(sign_up("hana"))
+    (ann, bo) = (class.new_player("ann"), class.new_player("bo"))
+    _ = class.end_day(1)
+    _ = worlds.secretly_either(
+      owner: class.host,
+      outsiders: [ann, bo],
+      () => {
+        plant_fault(-4_000)
+        class.host.put("{class.path}/spoil", anns_quartz)
+      },
+      () => {
+        plant_fault(0)
+        class.host.delete("{class.path}/spoil")
+      },
+    )
+
+    _ = class.ask(bo, "ann")
+    _ = ann.put("{class.path}/claim", `{"clock":"quartz","margin":9}`)
+    _ = ann.patch("{class.path}/clocks/quartz", `{"correction":9,"trim":9}`)
+  })
+}
+
+// Gives a game that's on its first day another true time, which is the last of `draws` new ones.
+fn Class.redraw_true_time(self, draws: Int) -> Reply {
+  tamper(
+    (saved, tx) => for (id, was) in saved.games.all().to_list() {
+      saved_state.act_as(edit tx, was.host)
+      for _ in 0..draws {
+        saved.games.put(id, Game(was.host, was.invitation, was.settings, tx.now))
+      }
+    }
+  )
+
+  @host.get(@path)
+}
+
+test "nothing but the clocks tells anyone the true time before nightfall" with scenarios {
+  set_time_limit(5m)
+  two_worlds.run(with_server, except: ["POST /games/:id/nights"], worlds => {
+    class = start_game(sign_up("hana"))
+    (ann, cy) = (class.new_player("ann"), sign_up("cy"))
+    _ = worlds.secretly_either(
+      owner: cy,
+      outsiders: [ann, class.host],
+      () => class.redraw_true_time(1),
+      () => class.redraw_true_time(2),
+    )
+
+    // Cy's new clocks show that the worlds differ. He leaves before Ann can ask him.
+    expect class.join(cy, "cy").status() == 201 and cy.delete("/me").status() == 204
+    wait(1m)
+    _ = class.ask(ann, "gannet")
+    _ = ann.put("{class.path}/claim", `{"clock":"quartz","margin":9}`)
+    _ = ann.patch("{class.path}/clocks/quartz", `{"correction":9,"trim":9}`)
+  })
+}
+
+// The name of each field of a reply, at any depth, in the order that they first appear.
+fn fields_of(reply: Reply) -> Text {
+  var names = List<Str>()
+  parts = reply.body.split('"').list()
+  for at in 1..parts.size {
+    if parts[at].starts_with(":") { names.push_unique(parts[at - 1]) }
+  }
+
+  names.join(" ")
+}
+
+// A secret could be copied into a row that isn't one. So before you add a field here, make sure
+// that it says nothing of the true time or a spoil.
+test "a player whose clock is spoiled is sent these fields, and no others" with scenarios {
+  with_server(() => {
+    class = start_game(sign_up("hana"))
+    ann = class.new_player("ann")
+    _ = class.host.put("{class.path}/spoil", anns_quartz)
+    _ = class.end_day(1)
+    expect fields_of(class.ask(ann, "gannet")) == "from round_trip said earliest latest range"
+    expect fields_of(ann.get("{class.path}/island"))
+      == "game name day score forecast clocks kind face age correction trim suggested_correction "
+        + "claim clock margin readings_left readings from round_trip said earliest latest range "
+        + "agreement asked votes best majority outvoted"
+    expect fields_of(ann.get(class.path))
+      == "id invitation settings title nights allowance day_seconds nights_scored day day_ends_at "
+        + "lighthouses standings place name score"
+    expect fields_of(ann.get("{class.path}/nights/1"))
+      == "night true_time islands name claim clock margin range earliest latest is_hit points "
+        + "clocks kind error rate"
+    expect fields_of(ann.get("/games")) == "games id title is_host"
   })
 }
 
