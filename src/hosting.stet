@@ -6,7 +6,7 @@ import server/http { Created, Reply, Request, Response, SignedIn }
 import server/verbs { Verbs }
 import ./access
 import ./game { Game, Settings, Spoil }
-import ./state { database }
+import ./state { State, database }
 
 pub fn add_routes(edit router: http.Router<Text>) {
   router.write("POST /games", start_game)
@@ -36,13 +36,16 @@ fn delete_game(caller: SignedIn<Text>, request: Request, id: Str) -> Response {
   })
 }
 
-data Plan { spoil: Spoil? }
+pub data Plan { spoil: Spoil? }
 Plan is Json { writes_null = true }
 
 fn show_spoil(caller: SignedIn<Text>, request: Request, id: Str) -> Plan {
-  database.read(request, state => Plan {
-    spoil: access.hosted_game(state, caller.id, id).spoil_shown_to(caller.id),
-  })
+  database.read(request, state => plan(state, caller.id, id))
+}
+
+// secrecy.stet has a proof about this reply, so keep its logic out of the handler.
+pub fn plan(state: State, member: Str, id: Str) -> Plan {
+  Plan { spoil: access.hosted_game(state, member, id).spoil_shown_to(member) }
 }
 
 fn order_spoil(caller: SignedIn<Text>, request: Request, id: Str, spoil: Spoil) -> Response {

@@ -13,6 +13,7 @@ import ./accounts
 import ./hosting
 import ./nights
 import ./playing
+import ./secrecy
 import ./state { database }
 import ./watching
 

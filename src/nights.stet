@@ -23,9 +23,9 @@ pub fn add_routes(edit router: http.Router<Text>) {
   })
 }
 
-data ClockReport { kind: Kind, error: Int, rate: Int, spoiled_by: Int? }
+pub data ClockReport { kind: Kind, error: Int, rate: Int, spoiled_by: Int? }
 
-data IslandReport {
+pub data IslandReport {
   name: Text,
   claimed: Claim,
   range: Range,
@@ -35,7 +35,7 @@ data IslandReport {
 }
 
 IslandReport is Json { claimed as "claim" }
-data Report is Json { night: Int, true_time: Int, islands: List<IslandReport> }
+pub data Report is Json { night: Int, true_time: Int, islands: List<IslandReport> }
 
 // Fails with 404 if the night hasn't been scored.
 fn report(state: State, id: Str, night: Int) -> Report {
@@ -65,10 +65,13 @@ fn report_on(name: Str, outcome: Outcome) -> IslandReport {
 }
 
 fn show_night(caller: SignedIn<Text>, request: Request, id: Str, night: Int) -> Report {
-  database.read(request, state => {
-    _ = access.game(state, caller.id, id)
-    report(state, id, night)
-  })
+  database.read(request, state => night_report(state, caller.id, id, night))
+}
+
+// secrecy.stet has a proof about this reply, so keep its logic out of the handler.
+pub fn night_report(state: State, member: Str, id: Str, night: Int) -> Report {
+  _ = access.game(state, member, id)
+  report(state, id, night)
 }
 
 // The host says which day they mean, so that a request that's late or repeated can't end the next.

@@ -7,7 +7,7 @@ import ./access { Seat }
 import ./clocks { Correction, Kind, Trim }
 import ./island_view { IslandView, describe }
 import ./islands { Claim, Island }
-import ./state { database }
+import ./state { database, State }
 
 pub fn add_routes(edit router: http.Router<Text>) {
   router.write("POST /islands", join_game)
@@ -37,7 +37,12 @@ fn join_game(caller: SignedIn<Text>, request: Request, joining: Joining) -> Resp
 }
 
 fn show_island(caller: SignedIn<Text>, request: Request, id: Str) -> IslandView {
-  database.read(request, state => describe(id, access.seat(state, caller.id, id)))
+  database.read(request, state => own_island(state, caller.id, id))
+}
+
+// secrecy.stet has a proof about this reply, so keep its logic out of the handler.
+pub fn own_island(state: State, member: Str, id: Str) -> IslandView {
+  describe(id, access.seat(state, member, id))
 }
 
 data Asking is Json { from: islands.Name }

@@ -81,6 +81,14 @@ pub fn State.islands_of(self, id: Str) -> List<(Text, Island)> {
 
 // The member's island in a game, with its name.
 pub fn State.island_kept_by(self, member: Str, id: Str) -> (Text, Island)? {
+  claim if result is some((name, island)) {
+    @islands.row((id, name)) == island and island.keeper == member
+  }
+
+  claim every name: Text {
+    if @islands.row((id, name))?.keeper == member { result?.0 == name }
+  }
+
   ((_, name), island) = try @islands.find(it => it.seat, (id, member))
   (name, island)
 }

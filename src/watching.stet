@@ -3,7 +3,7 @@ import json { Json }
 import server/http { Request, SignedIn }
 import server/verbs { Verbs }
 import ./access
-import ./game { Settings }
+import ./game { Game, Settings }
 import ./islands { Island }
 import ./state { database, State }
 
@@ -29,21 +29,32 @@ fn list_games(caller: SignedIn<Text>, request: Request) -> GameList {
   })
 }
 
-data Standing { place: Int, name: Text, score: Int }
+// All that's shown of an island to everyone in its game.
+pub data Entry { name: Text, is_lighthouse: Bool, score: Int }
+
+pub fn entries(all: [(Text, Island)]) -> List<Entry> {
+  all.map(((name, island)) => Entry {
+    name,
+    is_lighthouse: island.is_lighthouse(),
+    score: island.score,
+  })
+}
+
+pub data Standing { place: Int, name: Text, score: Int }
 
 // The players, best first. Those who tie share a place.
-fn standings(all: [(Text, Island)]) -> List<Standing> {
-  players = all.filter(((_, island)) => not island.is_lighthouse())
+fn standings(all: [Entry]) -> List<Standing> {
+  players = all.filter(entry => not entry.is_lighthouse)
   players
-    .map(((name, island)) => Standing {
-      place: 1 + players.count(((_, rival)) => rival.score > island.score),
-      name,
-      score: island.score,
+    .map(player => Standing {
+      place: 1 + players.count(rival => rival.score > player.score),
+      name: player.name,
+      score: player.score,
     })
     .sorted_by(standing => standing.place)
 }
 
-data GameView {
+pub data GameView {
   id: Text,
   invitation: Text?,
   settings: Settings,
@@ -57,18 +68,24 @@ data GameView {
 GameView is Json { writes_null = true }
 
 fn show_game(caller: SignedIn<Text>, request: Request, id: Str) -> GameView {
-  database.read(request, state => {
-    game = access.game(state, caller.id, id)
-    all = state.islands_of(id)
-    GameView {
-      id,
-      invitation: access.invitation(game, caller.id),
-      settings: game.settings,
-      nights_scored: game.nights_scored,
-      day: game.day(),
-      day_ends_at: game.ends_at,
-      lighthouses: all.filter(((_, island)) => island.is_lighthouse()).map(((name, _)) => name),
-      standings: standings(all),
-    }
-  })
+  database.read(request, state => game_view(state, caller.id, id))
+}
+
+// secrecy.stet has a proof about this reply, so keep its logic out of the handler.
+pub fn game_view(state: State, member: Str, id: Str) -> GameView {
+  describe_game(member, id, access.game(state, member, id), state.islands_of(id))
+}
+
+pub fn describe_game(member: Str, id: Str, game: Game, islands: [(Text, Island)]) -> GameView {
+  all = entries(islands)
+  GameView {
+    id,
+    invitation: access.invitation(game, member),
+    settings: game.settings,
+    nights_scored: game.nights_scored,
+    day: game.day(),
+    day_ends_at: game.ends_at,
+    lighthouses: all.filter(entry => entry.is_lighthouse).map(entry => entry.name),
+    standings: standings(all),
+  }
 }
