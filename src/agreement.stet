@@ -8,7 +8,7 @@ fn votes(ranges: [Range], time: Int) -> Int {
   ranges.count(range => range.holds(time))
 }
 
-spec fn holders(ranges: [Range], time: Int) -> Int {
+pub spec fn holders(ranges: [Range], time: Int) -> Int {
   ranges.count(range => range.earliest <= time <= range.latest)
 }
 

@@ -42,9 +42,59 @@ pub IslandView is Json {
   claimed as "claim"
 }
 
+// How many of the islands that were asked gave only readings that hold `time`.
+spec fn islands_sure_of(readings: [Reading], time: Int) -> Int {
+  links.senders(readings).count(name => every one in readings {
+    if one.from == name { one.range.earliest <= time <= one.range.latest }
+  })
+}
+
+// How many gave at least one that does.
+spec fn islands_open_to(readings: [Reading], time: Int) -> Int {
+  links.senders(readings).count(name => any one in readings {
+    one.from == name and one.range.earliest <= time <= one.range.latest
+  })
+}
+
 pub fn describe(id: Str, seat: Seat) -> IslandView {
+  claim result.readings == seat.island.readings
+  claim (result.agreement?.asked else 0) == links.senders(result.readings).size
+
+  // If most of the islands that were asked were right, the true time is in the `majority` that's
+  // shown, however often the others were asked.
+  claim every true_time: Int {
+    if 2 * islands_sure_of(result.readings, true_time) > links.senders(result.readings).size {
+      result.agreement?.majority is some(safe) and safe.earliest <= true_time <= safe.latest
+    }
+  }
+
+  // Nor can a minority make up a majority, or make it wider.
+  claim if result.agreement is some(shown) and shown.majority is some(safe) {
+    2 * islands_open_to(result.readings, safe.earliest) > shown.asked
+      and 2 * islands_open_to(result.readings, safe.latest) > shown.asked
+  }
+
+  // `best` has the `votes` that are shown, and no tick outside it has as many.
+  claim if result.agreement is some(shown) {
+    islands_open_to(result.readings, shown.best.earliest) >= shown.votes
+      and islands_open_to(result.readings, shown.best.latest) >= shown.votes
+      and every time: Int {
+        islands_sure_of(result.readings, time) < shown.votes
+          or (islands_sure_of(result.readings, time) == shown.votes
+            and shown.best.earliest <= time <= shown.best.latest)
+      }
+  }
+
   island = seat.island
   agreed = describe_agreement(island.readings)
+  prove every time: Int {
+    islands_sure_of(island.readings, time)
+      <= votes_for(links.one_for_each_island(island.readings), time)
+      <= islands_open_to(island.readings, time)
+  } by {
+    each_island_votes_once(island.readings, links.one_for_each_island(island.readings), time)
+  }
+
   IslandView {
     game: id,
     name: seat.name,
@@ -84,4 +134,16 @@ fn describe_clock(clock: Timepiece, agreed: AgreementView?) -> ClockView {
       none
     },
   }
+}
+
+spec fn votes_for(voters: [Reading], time: Int) -> Int {
+  agreement.holders(voters.map(voter => voter.range), time)
+}
+
+proof fn each_island_votes_once(readings: [Reading], voters: [Reading], time: Int) {
+  require voters.map(voter => voter.from) == links.senders(readings)
+  require every voter in voters { readings.has(voter) }
+  claim islands_sure_of(readings, time)
+    <= votes_for(voters, time)
+    <= islands_open_to(readings, time)
 }

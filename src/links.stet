@@ -50,11 +50,41 @@ pub fn reading(from: Str, at_sunset: Range, trip: Trip) -> Reading {
   Reading { from, round_trip, said, range: ranges.on_arrival(said, round_trip) }
 }
 
+// The islands that these readings came from, each named once.
+pub spec fn senders(readings: [Reading]) -> [Text] {
+  claim every one in readings { result.has(one.from) }
+  claim every name in result {
+    any one in readings { one.from == name }
+  }
+
+  claim every j in 0..result.size {
+    every i in 0..j { result[i] != result[j] }
+  }
+
+  last = readings.last() else return []
+  earlier = senders(readings[..readings.size - 1])
+  if earlier.has(last.from) { earlier } else { earlier + [last.from] }
+}
+
 // Each island has one vote, however often it was asked, or a liar could outvote the rest. Its
 // narrowest reading counts, and the latest of those that tie.
 pub fn one_for_each_island(readings: [Reading]) -> List<Reading> {
+  claim result.map(vote => vote.from) == senders(readings)
+  claim every vote in result { readings.has(vote) }
+  claim every vote in result {
+    every one in readings {
+      if one.from == vote.from { vote.range.width() <= one.range.width() }
+    }
+  }
+
   var chosen = Map<Text, Reading>()
-  for one in readings {
+  for at, one in readings {
+    invariant chosen.entry_list().map(entry => entry.key) == senders(readings[..at])
+    invariant every name, vote in chosen { vote.from == name and readings.has(vote) }
+    invariant every done in readings[..at] {
+      chosen.get(done.from) is some(vote) and vote.range.width() <= done.range.width()
+    }
+
     if chosen.get(one.from) is some(rival) and rival.range.width() < one.range.width() { continue }
     chosen[one.from] = one
   }

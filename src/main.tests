@@ -248,6 +248,32 @@ test "a liar has one vote however often they're asked, and is outvoted" with sce
   })
 }
 
+test "a liar who overlaps pulls `best` aside, and `majority` still holds the truth" with scenarios {
+  with_server(() => {
+    class = start_game(sign_up("hana"))
+    (ann, bo) = (class.new_player("ann"), class.new_player("bo"))
+    honest = ["petrel", "albatross"].map(name => class.ask(ann, name))
+    starts = honest.map(reading => reading.int_at("range.earliest")).sorted()
+    ends = honest.map(reading => reading.int_at("range.latest")).sorted()
+
+    // Bo's range begins just before the lighthouses stop agreeing.
+    face = bo.put("{class.path}/claim", `{"clock":"quartz","margin":900}`).int_at("clocks.1.face")
+    _ = bo.patch(
+      "{class.path}/clocks/quartz",
+      json.object().put("correction", ends[0] + 900 - face).finish(),
+    )
+    lie = class.ask(ann, "bo").int_at("range.earliest")
+
+    island = ann.get("{class.path}/island")
+    expect lie > starts[1] and island.int_at("agreement.votes") == 3
+    expect island.json_at("agreement.best")
+      == json.encode(ranges.Range { earliest: lie, latest: ends[0] })
+    expect island.json_at("agreement.majority")
+      == json.encode(ranges.Range { earliest: starts[1], latest: ends[1] })
+    expect starts[1] <= class.end_day(1).int_at("true_time") - 10_800_000 <= ends[1]
+  })
+}
+
 test "a night scores each claim, feeds in corrections and renews the allowance" with scenarios {
   with_server(() => {
     class = start_game(sign_up("hana"))
