@@ -2,7 +2,7 @@
 import json { Json }
 import server/store
 import ./clocks { Fault, Kind, jitter }
-import ./islands { Island, Lighthouse, Name, Outcome, evening }
+import ./islands { Island, Lighthouse, Name, Outcome, evening, had_night }
 import ./ranges { Tick, ticks_per_day }
 
 pub const max_nights = 365
@@ -39,6 +39,10 @@ pub type Game {
   spoil: Spoil? = none,
   true_time: Tick,  // at today's sunset, where it stands still while the day is played
 }
+  claim (@ends_at is none) == (@nights_scored >= @settings.nights)
+
+  // Nothing but a night moves the true time.
+  claim every method except [end_day] { @true_time == old @true_time }
 
 pub Game is store.Row
 
@@ -83,9 +87,20 @@ fn Game.fault_for(self, name: Str) -> (Kind, Fault)? {
 // A night's length is secret to within this, so that only a clock can carry the time through it.
 const night_spread = ticks_per_day / 48
 
+// The true time when tonight falls, three hours after sunset. Only a claim can ask for it.
+pub spec fn Game.nightfall(self) -> Int { @true_time + 10_800_000 }
+
 // Scores every island's claim, and moves on to the next sunset. Returns each outcome by name.
 pub fn Game.end_day(edit self, edit islands: Map<Text, Island>, now: Moment) -> Map<Text, Outcome> {
   claim @nights_scored == old @nights_scored + 1
+  claim not (old self).is_over() and @host == old @host and @settings == old @settings
+  claim every name: Text {
+    if (old islands).get(name) is some(was) {
+      had_night(was, islands.get(name), result.get(name), (old self).nightfall())
+    } else {
+      not islands.has(name) and not result.has(name)
+    }
+  }
 
   due = @ends_at else panic("a game that's over has no more days")
   nightfall = @true_time + evening
@@ -99,7 +114,12 @@ pub fn Game.end_day(edit self, edit islands: Map<Text, Island>, now: Moment) -> 
   @true_time = nightfall + night
   @spoil = none
   @nights_scored += 1
-  @ends_at = if @is_over() { none } else { next_end(due, now, @settings.day_length()) }
+  @ends_at = if @nights_scored >= @settings.nights {
+    none
+  } else {
+    next_end(due, now, @settings.day_length())
+  }
+
   outcomes
 }
 

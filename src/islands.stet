@@ -142,6 +142,49 @@ pub data Outcome {
   clocks: List<ClockOutcome>,
 }
 
+// Whether this is how `clock`, as it was at sunset, did by nightfall. A fault that begins tonight
+// has no part in it.
+spec fn ClockOutcome.is_of(self, clock: Timepiece, nightfall: Int) -> Bool {
+  fed_in = max(-5_400, min(clock.correction, 5_400))
+  @kind == clock.kind
+    and @fault == clock.secret_fault()
+    and nightfall + @error == clock.face + 10_800_000 + @rate / 8 + fed_in
+}
+
+// Whether this scores the claim that `island` made by sunset, against the true time `nightfall`.
+pub spec fn Outcome.is_of(self, island: Island, nightfall: Int) -> Bool {
+  @true_time == nightfall
+    and @claimed == island.claimed
+    and @points == ranges.points(@range, @true_time)
+    and @clocks.size == island.clocks.size
+    and (every at in 0..@clocks.size { @clocks[at].is_of(island.clocks[at], nightfall) })
+    and any clock in @clocks {
+      clock.kind == @claimed.clock
+        and @range.earliest == nightfall + clock.error - @claimed.margin
+        and @range.latest == nightfall + clock.error + @claimed.margin
+    }
+}
+
+// Whether it has the same keeper, claim and clocks as `earlier`, and none of those has gone back.
+pub spec fn Island.follows(self, earlier: Island) -> Bool {
+  @keeper == earlier.keeper
+    and @claimed == earlier.claimed
+    and @clocks.size == earlier.clocks.size
+    and every at in 0..@clocks.size {
+      @clocks[at].kind == earlier.clocks[at].kind and @clocks[at].face >= earlier.clocks[at].face
+    }
+}
+
+// Whether a night that fell at `nightfall` turned `was` into `now`, and gave it this outcome.
+pub spec fn had_night(was: Island, now: Island?, outcome: Outcome?, nightfall: Int) -> Bool {
+  now is some(island)
+    and outcome is some(scored)
+    and scored.is_of(was, nightfall)
+    and island.follows(was)
+    and island.score == was.score + scored.points
+    and island.readings.is_empty()
+}
+
 // Runs the clocks until nightfall, which is at `true_time`, and scores the claim.
 pub fn Island.pass_evening(edit self, true_time: Tick) -> Outcome {
   claim result.true_time == true_time and result.claimed == old @claimed
@@ -149,10 +192,17 @@ pub fn Island.pass_evening(edit self, true_time: Tick) -> Outcome {
   claim result.range.latest == @claimed_clock().face + result.claimed.margin
   claim result.points == ranges.points(result.range, true_time)
   claim @score == old @score + result.points
+  claim result.is_of(old self, true_time) and @follows(old self)
 
   temperature = @forecast + jitter(forecast_error)
   var ran = List<ClockOutcome>()
-  for edit clock in @clocks {
+  for at, edit clock in @clocks {
+    invariant ran.size == at and @follows(old self)
+    invariant every i in at..@clocks.size { @clocks[i] == (old @clocks)[i] }
+    invariant every i in 0..at {
+      ran[i].is_of((old @clocks)[i], true_time) and ran[i].error == @clocks[i].face - true_time
+    }
+
     rate = clock.run(evening, temperature)
     ran.push(ClockOutcome {
       kind: clock.kind,
@@ -172,6 +222,7 @@ pub fn Island.pass_evening(edit self, true_time: Tick) -> Outcome {
 // `spoiled` is a clock that has a fault until the next nightfall, if any does.
 pub fn Island.pass_night(edit self, nightfall: Tick, length: Span, spoiled: (Kind, Fault)?) {
   claim @readings.is_empty() and @score == old @score and @claimed == old @claimed
+  claim @follows(old self)
 
   @readings.clear()
   @forecast = (@forecast + jitter(4)).clamp(coldest, hottest)

@@ -39,7 +39,36 @@ pub data Report is Json { night: Int, true_time: Int, islands: List<IslandReport
 
 // Fails with 404 if the night hasn't been scored.
 fn report(state: State, id: Str, night: Int) -> Report {
+  claim fails == every name: Text { state.outcomes.row((id, night, name)) is none }
+
+  // It has each of that night's outcomes, and no others.
+  claim if succeeds {
+    every name: Text {
+      (state.outcomes.row((id, night, name)) is not none)
+        == result.islands.any(shown => shown.name == name)
+    }
+  }
+
+  claim if succeeds {
+    every shown in result.islands {
+      state.outcomes.row((id, night, shown.name)) is some(outcome)
+        and (shown.claimed, shown.range, shown.points)
+          == (outcome.claimed, outcome.range, outcome.points)
+        and shown.is_hit == (shown.range.earliest <= outcome.true_time <= shown.range.latest)
+    }
+  }
+
+  claim if succeeds {
+    any shown in result.islands {
+      state.outcomes.row((id, night, shown.name))?.true_time == result.true_time
+    }
+  }
+
   rows = state.outcomes.all().under((id, night)).to_list()
+  prove every row in rows { row.0.0 == id }
+  prove every row in rows { row.0.1 == night }
+  prove every row in rows { state.outcomes.row(row.0) == row.1 }
+  prove every row in rows { state.outcomes.row((id, night, row.0.2)) == row.1 }
   (_, first) = error.found(rows.first())
   Report {
     night,

@@ -2,7 +2,7 @@
 import server/saved_state { Tx }
 import server/store
 import ./game { Game }
-import ./islands { Island, Lighthouse, Outcome }
+import ./islands { Island, Lighthouse, Outcome, had_night }
 
 pub data GameIndexes { host: store.Index<Text>, invitation: store.Index<Text>, day_ends: store.Due }
 
@@ -63,6 +63,35 @@ fn State.remove_island(edit self, id: Str, name: Str) {
 
 // Scores today's night in a game that isn't over, and returns the night's number.
 pub fn State.end_day(edit self, id: Str, now: Moment) -> Int {
+  claim (old @games).row(id)?.day() == result and @games.row(id)?.nights_scored == result
+
+  // Every island of the game is scored, against that game's own true time at nightfall.
+  claim (old @games).row(id) is some(played) and every name: Text {
+    if (old @islands).row((id, name)) is some(was) {
+      had_night(
+        was,
+        @islands.row((id, name)),
+        @outcomes.row((id, result, name)),
+        played.nightfall(),
+      )
+    }
+  }
+
+  // Nothing else changes.
+  claim @games.differs_only_at(old @games, id)
+  claim every key: (Text, Text) {
+    (key.0 == id and (old @islands).row(key) is not none)
+      or @islands.row(key) == (old @islands).row(key)
+  }
+
+  claim every key: (Text, Int, Text) {
+    @outcomes.row(key) == (old @outcomes).row(key)
+      or (key.0 == id
+        and key.1 == result
+        and (old @outcomes).row(key) is none
+        and (old @islands).row((id, key.2)) is not none)
+  }
+
   var game = @games.get(id) else panic("only a stored game has nights")
   var all = Map.of_pairs(@islands_of(id))
   for name, outcome in game.end_day(edit all, now) {
@@ -76,7 +105,12 @@ pub fn State.end_day(edit self, id: Str, now: Moment) -> Int {
 
 // A game's islands, in the order of their names.
 pub fn State.islands_of(self, id: Str) -> List<(Text, Island)> {
-  @islands.all().under(id).map(row => (row.key().1, row.value()))
+  claim every found in result { @islands.row((id, found.0)) == found.1 }
+  claim every name: Text {
+    if @islands.row((id, name)) is some(island) { result.has((name, island)) }
+  }
+
+  @islands.all().under(id).to_list().map((((_, name), island)) => (name, island))
 }
 
 // The member's island in a game, with its name.
