@@ -102,6 +102,12 @@ fn Island.claimed_clock(self) -> Timepiece {
 // What it tells others the time is. Like a real time server, it counts a correction that it's still
 // feeding in.
 fn Island.answer(self) -> Range {
+  claim any clock in @clocks {
+    clock.kind == @claimed.clock
+      and result.earliest == clock.face + clock.correction - @claimed.margin
+      and result.latest == clock.face + clock.correction + @claimed.margin
+  }
+
   ranges.around(@claimed_clock().corrected_face(), @claimed.margin)
 }
 
@@ -118,6 +124,11 @@ pub fn Island.ask(edit self, name: Str, other: Island, allowance: Int) -> Readin
   claim if succeeds {
     result.range.earliest <= other.answer().earliest
       and other.answer().latest <= result.range.latest
+  }
+
+  // A reading says nothing more about the other island than its answer and the delays do.
+  claim if succeeds {
+    last links.draw_trip returned trip and result == links.reading(name, other.answer(), trip)
   }
 
   if @readings.size >= allowance { fail AllowanceSpent {} }

@@ -37,6 +37,9 @@ pub Reading is Json
 // Every reply arrives at sunset, so it was written `way_back` ticks before. `at_sunset` is what the
 // other island would say if there were no delay.
 pub fn reading(from: Str, at_sunset: Range, trip: Trip) -> Reading {
+  claim result.from == from
+  claim result.said.earliest == result.range.earliest
+  claim result.said.latest + result.round_trip == result.range.latest
   claim result.round_trip == trip.way_out + trip.way_back
   claim result.range.earliest == at_sunset.earliest - trip.way_back
   claim result.range.latest == at_sunset.latest + trip.way_out
