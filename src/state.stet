@@ -147,6 +147,15 @@ pub State is saved_state.Stored {
   fn rules(before: State, after: State, edit tx: Tx) {
     State { games, islands, outcomes } = after  // A new table won't compile until it's listed here.
 
+    in_order = games.all_changes(before.games, (id, was, now) => {
+      was is none
+        or now is none
+        or now?.nights_scored == was?.nights_scored
+        or night_fell(before, after, id) is not none
+    })
+
+    tx.guard_rule("nights fall one at a time", in_order)
+
     host_is_apart = islands.all_changes(before.islands, ((id, _), _, island) => {
       island is none or (games.get(id) is some(game) and island?.keeper != some(game.host))
     })
@@ -161,6 +170,23 @@ pub State is saved_state.Stored {
     })
 
     tx.guard_rule("only its keeper changes an island by day", only_keeper)
+
+    own_coming_and_going = islands.all_changes(before.islands, ((id, _), was, now) => {
+      match (was, now) {
+        (none, some(added)) =>
+          added.keeper == some(tx.user_id) or (added.is_lighthouse() and not before.games.has(id))
+        (some(removed), none) => removed.keeper == some(tx.user_id) or not games.has(id)
+        else => true
+      }
+    })
+
+    tx.guard_rule("an island comes and goes with its keeper or its game", own_coming_and_going)
+
+    same_host = games.all_changes(before.games, (_, was, now) => {
+      (was?.host else tx.user_id) == (now?.host else tx.user_id)
+    })
+
+    tx.guard_rule("a game has one host, who alone starts or deletes it", same_host)
 
     only_forward = islands.all_changes(before.islands, (_, was, now) => {
       if was is some(earlier) and now is some(later) {
@@ -184,15 +210,6 @@ pub State is saved_state.Stored {
     })
 
     tx.guard_rule("readings come out of the day's allowance", within_allowance)
-
-    in_order = games.all_changes(before.games, (id, was, now) => {
-      was is none
-        or now is none
-        or now?.nights_scored == was?.nights_scored
-        or night_fell(before, after, id) is not none
-    })
-
-    tx.guard_rule("nights fall one at a time", in_order)
 
     on_time = games.all_old_rows(before.games, game => {
       game.host == tx.user_id or (game.ends_at is some(due) and due <= tx.now)

@@ -19,52 +19,90 @@ fn add_island(edit state: State, id: Str, name: Str, keeper: Str) {
   state.islands.insert((id, name), game.new_island(keeper))
 }
 
-// Returns whether the rules let `user_id` make this edit to the sample.
+// Whether the rules let `user_id` make this edit.
 fn is_allowed(user_id: Str, make_edit: fn(edit State)) -> Bool {
-  is_allowed_from(sample(), user_id, make_edit)
+  broken_from(sample(), user_id, make_edit) is none
 }
 
 fn is_allowed_from(before: State, user_id: Str, make_edit: fn(edit State)) -> Bool {
+  broken_from(before, user_id, make_edit) is none
+}
+
+// Whether it's this rule that stops them, so that another can't hide its loss. A rule that has a
+// message goes by that.
+fn breaks(rule: Str, user_id: Str, make_edit: fn(edit State)) -> Bool {
+  breaks_from(sample(), rule, user_id, make_edit)
+}
+
+fn breaks_from(before: State, rule: Str, user_id: Str, make_edit: fn(edit State)) -> Bool {
+  broken_from(before, user_id, make_edit) is some(broken) and broken.contains(rule)
+}
+
+fn broken_from(before: State, user_id: Str, make_edit: fn(edit State)) -> Text? {
   var after = copy before, tx = saved_state.fake_tx(user_id, Moment.epoch())
   make_edit(edit after)
   saved_state.run_rules(before, after, edit tx)
-  tx.broken_rule is none
+  tx.broken_rule.map(broken => "{broken}")
 }
 
 test "a member hosts at most 50 games" {
   expect is_allowed("hana", state => for i in 1..50 { add_game(edit state, "{i}") })
-  expect not is_allowed("hana", state => for i in 1..51 { add_game(edit state, "{i}") })
+  expect breaks("too many games", "hana", state => for i in 1..51 { add_game(edit state, "{i}") })
 }
 
 test "a game has at most 50 players" {
-  expect is_allowed("bo", state => for i in 1..50 { add_island(edit state, "g", "{i}", "{i}") })
-  expect not is_allowed("bo", state => for i in 1..51 { add_island(edit state, "g", "{i}", "{i}") })
+  var before = sample()
+  for i in 2..50 { add_island(edit before, "g", "{i}", "{i}") }
+  expect is_allowed_from(before, "bo", state => add_island(edit state, "g", "mull", "bo"))
+
+  add_island(edit before, "g", "50", "50")
+  expect breaks_from(before, "is full", "bo", state => add_island(edit state, "g", "mull", "bo"))
 }
 
-fn join_new_games(edit state: State, count: Int) {
-  for i in 0..count {
-    state.add_game("{i}", Game("host {i}", "{i}", Settings { title: "a" }, Moment.epoch()))
-    add_island(edit state, "{i}", "skye", "ann")
-  }
+fn join_games(edit state: State, count: Int) {
+  for i in 0..count { add_island(edit state, "{i}", "skye", "ann") }
 }
 
 test "a member keeps at most 500 islands" {
-  expect is_allowed("ann", state => join_new_games(edit state, 499))
-  expect not is_allowed("ann", state => join_new_games(edit state, 500))
+  var before = sample()
+  for i in 0..500 { add_game(edit before, "{i}") }
+  expect is_allowed_from(before, "ann", state => join_games(edit state, 499))
+  expect breaks_from(before, "too many islands", "ann", state => join_games(edit state, 500))
 }
 
 test "a host doesn't play" {
   expect is_allowed("bo", state => add_island(edit state, "g", "mull", "bo"))
-  expect not is_allowed("hana", state => add_island(edit state, "g", "mull", "hana"))
+  expect breaks("doesn't host", "hana", state => add_island(edit state, "g", "mull", "hana"))
+}
+
+fn correct_skye(edit state: State) {
+  _ = state.islands.update(("g", "skye"), island => {
+    island.adjust(:quartz, 5, none) catch _ { panic("there's no quartz") }
+  })
 }
 
 test "only its keeper changes an island by day" {
-  member = each("ann", "bo", "hana", "")
-  allowed = is_allowed(member, state => {
-    _ = state.islands.update(("g", "skye"), island => island.adjust(:quartz, 5, none))
-  })
+  expect is_allowed("ann", state => correct_skye(edit state))
+  expect breaks("only its keeper", each("bo", "hana", ""), state => correct_skye(edit state))
+}
 
-  expect allowed == (member == "ann")
+test "an island comes and goes with its keeper or its game" {
+  (rule, other) = ("comes and goes", each("bo", "hana", ""))
+  expect is_allowed("ann", state => state.remove_island("g", "skye"))
+  expect breaks(rule, other, state => state.remove_island("g", each("skye", "gannet")))
+  expect breaks(rule, other, state => add_island(edit state, "g", "mull", "cy"))
+  expect breaks(rule, other, state => {
+    state.islands.insert(("g", "puffin"), Island.for_lighthouse(:gannet, 0))
+  })
+}
+
+test "a game has one host, who alone starts or deletes it" {
+  (rule, other) = ("one host", each("bo", ""))
+  expect breaks(rule, other, state => add_game(edit state, "h"))
+  expect breaks(rule, other, state => state.remove_game("g"))
+  expect breaks(rule, each("hana", "bo"), state => {
+    state.games.put("g", Game("bo", "invitation", Settings { title: "g" }, Moment.epoch()))
+  })
 }
 
 test "no clock runs backward" {
@@ -72,7 +110,8 @@ test "no clock runs backward" {
     "ann",
     state => state.islands.put(("g", "skye"), Island.for_player("ann", 1 << 40)),
   )
-  expect not is_allowed(
+  expect breaks(
+    "backward",
     "ann",
     state => state.islands.put(("g", "skye"), Island.for_player("ann", 0)),
   )
@@ -90,12 +129,12 @@ fn ask(edit state: State, count: Int) {
 
 test "readings come out of the day's allowance" {
   expect is_allowed("ann", state => ask(edit state, 6))
-  expect not is_allowed("ann", state => ask(edit state, 7))
+  expect breaks("allowance", "ann", state => ask(edit state, 7))
 
   var spent = sample()
   fresh = spent.islands.get(("g", "skye")) else panic("there's no island")
   ask(edit spent, 1)
-  expect not is_allowed_from(spent, "ann", state => state.islands.put(("g", "skye"), fresh))
+  expect breaks_from(spent, "allowance", "ann", state => state.islands.put(("g", "skye"), fresh))
 }
 
 // The sample, after its first night.
@@ -108,14 +147,18 @@ fn scored() -> State {
 
 test "nights fall one at a time" {
   expect is_allowed("hana", state => _ = state.end_day("g", Moment.epoch()))
-  expect not is_allowed("hana", state => for _ in 0..2 { _ = state.end_day("g", Moment.epoch()) })
+  expect breaks(
+    "one at a time",
+    "hana",
+    state => for _ in 0..2 { _ = state.end_day("g", Moment.epoch()) },
+  )
 
   fresh = sample().games.get("g") else panic("there's no game")
-  expect not is_allowed_from(scored(), "hana", state => state.games.put("g", fresh))
+  expect breaks_from(scored(), "one at a time", "hana", state => state.games.put("g", fresh))
 }
 
 test "until a day's time is up, only the host changes a game" {
-  expect not is_allowed("ann", state => {
+  expect breaks("only the host", "ann", state => {
     _ = state.games.update("g", one => one.order_spoil(Spoil {
       island: "gannet",
       clock: :maser,
@@ -123,30 +166,35 @@ test "until a day's time is up, only the host changes a game" {
     }))
   })
 
-  expect not is_allowed(each("ann", ""), state => _ = state.end_day("g", Moment.epoch()))
+  expect breaks("only the host", each("ann", ""), state => _ = state.end_day("g", Moment.epoch()))
 }
 
 test "an outcome is written on its night, and lasts as long as its island" {
   before = scored()
   key = ("g", 1, "skye")
   outcome = before.outcomes.get(key) else panic("the night wasn't scored")
-  expect not is_allowed_from(before, "ann", state => state.outcomes.put(key, Outcome {
+  expect breaks_from(before, "an outcome", "ann", state => state.outcomes.put(key, Outcome {
     ..outcome,
     points: 1_000,
   }))
 
-  expect not is_allowed_from(before, "ann", state => state.outcomes.put(("g", 2, "skye"), outcome))
-  expect not is_allowed_from(before, "ann", state => state.outcomes.remove(key))
+  expect breaks_from(
+    before,
+    "an outcome",
+    "ann",
+    state => state.outcomes.put(("g", 2, "skye"), outcome),
+  )
+  expect breaks_from(before, "an outcome", "ann", state => state.outcomes.remove(key))
   expect is_allowed_from(before, "ann", state => state.remove_island("g", "skye"))
   expect is_allowed_from(before, "hana", state => state.remove_game("g"))
 }
 
 test "a score moves only by a night's points" {
-  expect not is_allowed("ann", state => {
+  expect breaks("a score moves", "ann", state => {
     _ = state.islands.update(("g", "skye"), island => _ = island.pass_evening(0))
   })
 
-  expect not is_allowed("hana", state => {
+  expect breaks("a score moves", "hana", state => {
     _ = state.end_day("g", Moment.epoch())
     _ = state.outcomes.update(("g", 1, "skye"), outcome => outcome.points += 1)
   })
