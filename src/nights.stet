@@ -18,9 +18,15 @@ pub fn add_routes(edit router: http.Router<Text>) {
     jobs.when_due(
       database,
       state => state.games.times(it => it.day_ends),
-      (state, tx, id) => { _ = state.end_day(id, tx.now) },
+      (state, tx, id) => end_due_day(edit state, id, tx.now),
     )
   })
+}
+
+fn end_due_day(edit state: State, id: Str, now: Moment) {
+  due = state.games.get(id)?.ends_at else panic("a game that's due has a day to end")
+  if now < due { panic("a day that's due has had its time") }
+  _ = state.end_day(id, now)
 }
 
 pub data ClockReport { kind: Kind, error: Int, rate: Int, spoiled_by: Int? }

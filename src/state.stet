@@ -154,7 +154,8 @@ pub State is saved_state.Stored {
         or night_fell(before, after, id) is not none
     })
 
-    tx.guard_rule("nights fall one at a time", in_order)
+    kept_in_order = tx.keeps_rule("nights fall one at a time", in_order)
+    proved require kept_in_order
 
     host_is_apart = islands.all_changes(before.islands, ((id, _), _, island) => {
       island is none or (games.get(id) is some(game) and island?.keeper != some(game.host))
@@ -169,7 +170,8 @@ pub State is saved_state.Stored {
           and (was?.keeper == some(tx.user_id) or night_fell(before, after, id) is not none))
     })
 
-    tx.guard_rule("only its keeper changes an island by day", only_keeper)
+    kept_only_keeper = tx.keeps_rule("only its keeper changes an island by day", only_keeper)
+    proved require kept_only_keeper
 
     own_coming_and_going = islands.all_changes(before.islands, ((id, _), was, now) => {
       match (was, now) {
@@ -180,13 +182,16 @@ pub State is saved_state.Stored {
       }
     })
 
-    tx.guard_rule("an island comes and goes with its keeper or its game", own_coming_and_going)
+    kept_own_coming_and_going =
+      tx.keeps_rule("an island comes and goes with its keeper or its game", own_coming_and_going)
+    proved require kept_own_coming_and_going
 
     same_host = games.all_changes(before.games, (_, was, now) => {
       (was?.host else tx.user_id) == (now?.host else tx.user_id)
     })
 
-    tx.guard_rule("a game has one host, who alone starts or deletes it", same_host)
+    kept_same_host = tx.keeps_rule("a game has one host, who alone starts or deletes it", same_host)
+    proved require kept_same_host
 
     only_forward = islands.all_changes(before.islands, (_, was, now) => {
       if was is some(earlier) and now is some(later) {
@@ -196,7 +201,8 @@ pub State is saved_state.Stored {
       }
     })
 
-    tx.guard_rule("no clock runs backward", only_forward)
+    kept_only_forward = tx.keeps_rule("no clock runs backward", only_forward)
+    proved require kept_only_forward
 
     within_allowance = islands.all_changes(before.islands, ((id, _), was, now) => {
       spent = now?.readings.size else return true
@@ -215,7 +221,8 @@ pub State is saved_state.Stored {
       game.host == tx.user_id or (game.ends_at is some(due) and due <= tx.now)
     })
 
-    tx.guard_rule("until a day's time is up, only the host changes a game", on_time)
+    kept_on_time = tx.keeps_rule("until a day's time is up, only the host changes a game", on_time)
+    proved require kept_on_time
 
     written_once = outcomes.all_changes(before.outcomes, ((id, night, name), was, now) => {
       if now is none {
@@ -225,10 +232,11 @@ pub State is saved_state.Stored {
       }
     })
 
-    tx.guard_rule(
+    kept_written_once = tx.keeps_rule(
       "an outcome is written on its night, and lasts as long as its island",
       written_once,
     )
+    proved require kept_written_once
 
     scores_add_up = islands.all_changes(before.islands, ((id, name), was, now) => {
       score = now?.score else return true
@@ -241,8 +249,57 @@ pub State is saved_state.Stored {
       earned is some(points) and score == (was?.score else 0) + points
     })
 
-    tx.guard_rule("a score moves only by a night's points", scores_add_up)
+    kept_scores_add_up = tx.keeps_rule("a score moves only by a night's points", scores_add_up)
+    proved require kept_scores_add_up
     guard_quotas(before, after, edit tx)
+
+    // These are only proved, and never run. Only a test that breaks a rule may skip them.
+    if not tx.skips_proof {
+      proved require if before.is_valid() { after.is_valid() }
+      proved require if before.is_valid() { host_is_apart }
+      proved require if before.is_valid() { within_allowance }
+      proved require every_island_is_scored(before, after)
+      proved require true_time_stands_by_day(before, after)
+    }
+  }
+}
+
+// Each island is in a game that its keeper doesn't host, and is within that game's allowance.
+spec fn State.is_valid(self) -> Bool {
+  every key: (Text, Text) {
+    if @islands.row(key) is some(island) {
+      @games.row(key.0) is some(game)
+        and island.keeper != some(game.host)
+        and island.readings.size <= game.settings.allowance
+    }
+  }
+}
+
+pub proof fn a_new_state_is_valid() { claim State {}.is_valid() }
+
+// A night that falls on a game scores each of its islands, against that game's own true time.
+spec fn every_island_is_scored(before: State, after: State) -> Bool {
+  every id: Text, name: Text {
+    if before.games.row(id) is some(played)
+        and after.games.row(id) is some(game)
+        and game.nights_scored != played.nights_scored
+        and before.islands.row((id, name)) is some(was) {
+      had_night(
+        was,
+        after.islands.row((id, name)),
+        after.outcomes.row((id, game.nights_scored, name)),
+        played.nightfall(),
+      )
+    }
+  }
+}
+
+// So a claim is scored against the same true time that the day's readings were about.
+spec fn true_time_stands_by_day(before: State, after: State) -> Bool {
+  every id: Text {
+    if before.games.row(id) is some(was) and after.games.row(id) is some(now) {
+      now.nights_scored != was.nights_scored or now.nightfall() == was.nightfall()
+    }
   }
 }
 
