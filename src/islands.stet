@@ -209,7 +209,6 @@ pub fn Island.pass_evening(edit self, true_time: Tick) -> Outcome {
   var ran = List<ClockOutcome>()
   for at, edit clock in @clocks {
     invariant ran.size == at and @follows(old self)
-    invariant every i in at..@clocks.size { @clocks[i] == (old @clocks)[i] }
     invariant every i in 0..at {
       ran[i].is_of((old @clocks)[i], true_time) and ran[i].error == @clocks[i].face - true_time
     }

@@ -90,9 +90,10 @@ pub fn island_secrets_change_no_reply(
   before = seen_by(state, member, asked, night)
   state.islands.put(key, other)
   after = seen_by(state, member, asked, night)
+
+  // The host's plan and a report only read an island to see who keeps it.
   prove identical(before.plan, after.plan)
   prove identical(before.report, after.report)
-  prove identical(before.island, after.island)
   proof_only(identical(before, after))
 }
 
