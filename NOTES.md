@@ -15,6 +15,8 @@ The spec is a short brief. These are the readings that were chosen, and the owne
   a first player nobody to ask. So every game also has three lighthouses, which the service keeps.
 - **What if a player makes no claim?** Their last one stands, and is scored again, as a neglected
   time server goes on advertising its error.
+- **When is an island that I asked "right", in rule 4, if it changed its answer?** When all of its
+  readings that day hold the true time. Its vote is its narrowest, which may be the wrong one.
 
 ## Rules that must always hold
 

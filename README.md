@@ -31,31 +31,67 @@ This plays a first day, in which the host ends the day early:
 
 ## What's proved
 
-- **A miss scores below any hit,** on any night, and a narrower hit never scores less than a wider
-  one. An island's score moves by the points for its claimed clock's face and margin. That each night
-  is scored against the right true time is only tested.
-- **A reading's range is the other island's answer, widened by the whole round trip.** If the answer
-  was right, so is the range, however the delay was split. Its ends are whole ticks. That the answer
-  comes from that island's corrected clock, and that an unspoiled lighthouse is right, are only tested.
-- **No correction makes a clock run backward.** Whatever its correction, trim and fault, a running
-  clock keeps within 1% of the true pace, and nothing else that's done to it sets its face back.
-- **No tick has more votes than the best range.** If more than half of the ranges hold the true time,
-  so does the majority's range, and both of its ends have a majority. Giving each island just one
-  vote is only tested.
-- **An island is refused a reading just when it has had its allowance.** Renewing that once a day is
-  checked as below.
+The numbers are those of the rules in [NOTES.md](NOTES.md).
 
-These cover the calls that return. Turning their results into replies is only tested.
+1. **A miss scores below any hit,** on any night, and a narrower hit never scores less than a wider
+   one. The range that's scored is the claimed clock's face at nightfall, give or take the margin.
+   A night's report shows each island's saved range and points. The standings are only tested.
+2. **A reading's range is the other island's answer, widened by the whole round trip.** If the answer
+   was right, so is the range, however the delay was split. Its ends are whole ticks. The answer is
+   that island's claimed clock, corrected, with its margin. That the route asks the island that was
+   named, and that an unspoiled lighthouse is right, are only tested.
+3. **No correction makes a clock run backward.** Whatever its correction, trim and fault, a running
+   clock keeps within 1% of the true pace. No route or job sets a saved clock back.
+4. **If most of the islands that a player asked were right, the `majority` that they're shown holds
+   the true time.** An island counts once, however often it was asked, and is right if all of its
+   readings were. More than half of the islands gave a reading that holds each end of `majority`.
+   `best` covers every tick that as many islands were right about as the `votes` that are shown.
+   `outvoted` and the suggested corrections are only tested.
+5. **No island ever has more readings than its game's allowance,** and only a night renews that. An
+   island that's asking is refused for its allowance just when it has had it all.
+6. **A night scores every island of its game, against that game's own true time at nightfall,**
+   whichever route or job makes it fall. Nothing but a night moves the true time or a score. Nights
+   fall one at a time, and an outcome never changes, though it's deleted with its island.
+7. **Nobody is shown the true time or the spoil early.** The replies to `GET` for a game, an island, a
+   night's report and the spoil, and their refusals, stay the same if the true time, a clock's fault
+   or bias, or an island's current is changed. So they do if tonight's spoil is, for all but the host.
+   A report names only the faults that were at work on its evening. A reading is made of the other
+   island's answer and the delays, and nothing else.
+
+   **Nobody else can touch an island.** By day only its keeper changes it, and a night leaves its
+   keeper and its claim alone. Only its keeper adds or removes it, unless its host deletes the whole
+   game. A host keeps no island in their own game.
+
+### Where the proofs stop
+
+- They cover the calls that return, and take the store's word for what its tables do. Signing in,
+  a handler's passing on the real caller, and writing a reply as JSON are only tested.
+- The proof of secrecy is in src/secrecy.stet, which lists what may be known. Clocks' faces are on that
+  list, and are meant to be clues. The proof wouldn't notice a secret that was copied into a listed
+  field, or into an outcome. For a fault, its proof of `GET /games/ID` starts from the islands that
+  were found. It leaves out `GET /games`, the writes' replies and refusals, and timing.
+- Rule 5, and that a host keeps no island, are proved of a server that started empty.
 
 ## What's checked as it runs
 
-No change is saved if it would set a clock back, overspend or refund an allowance, skip or repeat a
-night, alter a night's outcome, move a score by anything but that night's points, or edit someone
-else's island during the day.
+The store also checks each change before it's saved, and refuses one that would set a clock back,
+overspend or refund an allowance, skip or repeat a night, alter an outcome, move a score by anything
+but a night's points, or touch someone else's island or game. No route is let off these, or their proofs.
+
+The limits on games and players are only checked in that way. The job that ends a day checks that its
+time is up, on every call.
+
+package.stet limits which modules may read a clock's fault, or call what would give away the true
+time. The compiler checks that.
 
 ## What's only tested
 
-Who may use each route, that games are kept apart, that a spoil stays secret, nightfall by the wall
-clock, and that nothing is lost or done twice after a crash or when requests come at once. The true
-time is private to src/game.stet, but nothing proves that replies don't give it away. test/run.stet
-plays the largest game, of 50 players and 365 nights, on the built server.
+- Who may read each route, and that games are kept apart.
+- That no route at all gives away a secret. Each test plays two worlds that differ only in a spoil, a
+  fault that's at work, or the true time, and compares what's sent. Another lists the fields that a
+  player is sent, and another that the true time can't be worked out from last night's.
+- That a fair request is accepted, and that a spoil reaches the clock that it names.
+- Nightfall by the wall clock, and that nothing is lost or done twice after a crash or when requests
+  come at once.
+
+test/run.stet plays the largest game, of 50 players and 365 nights, on the built server.
