@@ -54,8 +54,8 @@ The numbers are those of the rules in [NOTES.md](NOTES.md).
    fall one at a time, and an outcome never changes, though it's deleted with its island.
 7. **Nobody is shown the true time or the spoil early.** The replies to `GET` for a game, an island, a
    night's report and the spoil, and their refusals, stay the same if the true time, a clock's fault
-   or bias, or an island's current is changed. So they do if tonight's spoil is, for all but the host.
-   A report names only the faults that were at work on its evening. A reading is made of the other
+   or bias, or an island's current is changed. Only the host's depend on tonight's spoil. A night's
+   outcomes record only the faults that were at work on its evening. A reading is made of the other
    island's answer and the delays, and nothing else.
 
    **Nobody else can touch an island.** By day only its keeper changes it, and a night leaves its
