@@ -40,6 +40,10 @@ pub State is store.Tables
 
 pub const database = saved_state.Database<State>.new()
 
+// A full server gives a change very little memory, and that's just when deleting has to work. A
+// game has only 53 islands, but can have over 19,000 outcomes.
+const max_outcomes_removed = 500
+
 pub fn State.add_game(edit self, id: Str, game: Game) {
   @games.insert(id, game)
   for lighthouse in Lighthouse.all {
@@ -237,6 +241,10 @@ pub State is saved_state.Stored {
       written_once,
     )
     proved require kept_written_once
+
+    is_small = before.outcomes.size() - outcomes.size() <= max_outcomes_removed
+    kept_is_small = tx.keeps_rule("outcomes are removed a few at a time", is_small)
+    proved require kept_is_small
 
     scores_add_up = islands.all_changes(before.islands, ((id, name), was, now) => {
       score = now?.score else return true

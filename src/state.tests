@@ -189,6 +189,32 @@ test "an outcome is written on its night, and lasts as long as its island" {
   expect is_allowed_from(before, "hana", state => state.remove_game("g"))
 }
 
+// The sample as a game of 365 nights, once they've all fallen. It has 1,460 outcomes.
+fn played_out() -> State {
+  var state = State {}
+  state.add_game(
+    "g",
+    Game("hana", "invitation", Settings { title: "g", nights: 365 }, Moment.epoch()),
+  )
+  add_island(edit state, "g", "skye", "ann")
+  for _ in 0..365 { _ = state.end_day("g", Moment.epoch()) }
+  state
+}
+
+fn remove_game_and_outcomes(edit state: State, count: Int) {
+  state.games.remove("g")
+  _ = state.islands.remove_range(:under("g"))
+  _ = state.outcomes.remove_range(:under("g"), limit: count)
+}
+
+test "outcomes are removed a few at a time" {
+  before = played_out()
+  expect is_allowed_from(before, "hana", state => remove_game_and_outcomes(edit state, 500))
+  expect breaks_from(before, "a few", "hana", state => remove_game_and_outcomes(edit state, 501))
+  expect is_allowed_from(before, "ann", state => state.remove_island("g", "skye"))
+  expect is_allowed_from(before, "hana", state => state.remove_game("g"))
+}
+
 test "a score moves only by a night's points" {
   expect breaks("a score moves", "ann", state => {
     _ = state.islands.update(("g", "skye"), island => _ = island.pass_evening(0))
