@@ -50,3 +50,5 @@ GUIDE.md has the rules of play. These aren't in it.
 - A game that's over can still be read. To an outsider, a game doesn't exist (404).
 - A player can't leave a game, since rejoining would wipe a bad score. Deleting an account deletes its
   islands, their outcomes, and the games that it hosts.
+- A game can be deleted even when the server's memory is full. It's gone at once, and its nights are
+  erased in the background.

@@ -39,6 +39,7 @@ pub type Game {
   spoil: Spoil? = none,
   true_time: Tick,  // at today's sunset, where it stands still while the day is played
 }
+  claim @nights_scored <= @settings.nights
   claim (@ends_at is none) == (@nights_scored >= @settings.nights)
 
   // Nothing but a night moves the true time.

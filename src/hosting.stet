@@ -3,6 +3,7 @@ import codec
 import error
 import json { Json }
 import server/http { Created, Reply, Request, Response, SignedIn }
+import server/jobs
 import server/verbs { Verbs }
 import ./access
 import ./game { Game, Settings, Spoil }
@@ -16,6 +17,14 @@ pub fn add_routes(edit router: http.Router<Text>) {
   // allow(mass-assignment): The host is meant to choose every part of a spoil.
   router.write("PUT /games/:id/spoil", order_spoil)
   router.write("DELETE /games/:id/spoil", cancel_spoil)
+
+  router.background(() => {
+    jobs.when_due(
+      database,
+      state => state.sweeps.times(it => it.due),
+      (state, tx, id) => state.sweep(id, tx.now),
+    )
+  })
 }
 
 data Started is Json { id: Text, invitation: Text, settings: Settings }
@@ -31,7 +40,7 @@ fn start_game(caller: SignedIn<Text>, request: Request, settings: Settings) -> R
 fn delete_game(caller: SignedIn<Text>, request: Request, id: Str) -> Response {
   database.write(request, caller, (state, tx) => {
     _ = access.hosted_game(state, tx.user_id, id)
-    state.remove_game(id)
+    state.remove_game(id, tx.now)
     http.empty(204)
   })
 }

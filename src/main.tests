@@ -6,7 +6,7 @@ import server/request_search
 import server/rules
 import server/two_worlds
 import server/scenarios {
-  Reply, TestClient, anonymous, as_user, becomes_true, day, kill, start, wait,
+  Reply, TestClient, anonymous, as_user, becomes_true, day, kill, start, stored_rows, wait,
 }
 import ./clocks
 import ./game { Game }
@@ -137,6 +137,22 @@ test "only its host can delete a game" with scenarios {
     expect ann.delete(class.path).status() == 403
     expect class.host.delete(class.path).status() == 204
     expect ann.get(class.path).status() == 404 and ann.get("/games").int_at("games.size") == 0
+  })
+}
+
+test "a deleted game's nights are hidden at once, and erased even after a crash" with scenarios {
+  with_server(() => {
+    hana = sign_up("hana")
+    (long, other) = (start_game(hana, `{"title":"a","nights":365}`), start_game(hana))
+    _ = other.end_day(1)
+    for today in 1..=170 { _ = long.end_day(today) }
+    expect hana.delete(long.path).status() == 204
+    expect hana.get("{long.path}/nights/170").status() == 404
+    kill()
+    start([])
+    wait(1s)
+    expect stored_rows("outcomes").size == 3 and stored_rows("sweeps").is_empty()
+    expect hana.get("{other.path}/nights/1").status() == 200
   })
 }
 

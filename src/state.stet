@@ -26,6 +26,12 @@ pub IslandIndexes is store.Indexes<(Text, Text), Island> {
   }
 }
 
+pub data SweepIndexes { due: store.Due }
+
+pub SweepIndexes is store.Indexes<Text, Moment> {
+  fn add_keys(edit self, _id: Text, due: Moment) { @due.add(due) }
+}
+
 pub type State {
   pub games: store.Table<Text, Game, store.InMemory, GameIndexes> = store.Table(),
 
@@ -34,6 +40,9 @@ pub type State {
 
   // by game, night and island
   pub outcomes: store.Table<(Text, Int, Text), Outcome> = store.Table(),
+
+  // Deleted games that may still have outcomes, by id, with when to remove the next few.
+  pub sweeps: store.Table<Text, Moment, store.InMemory, SweepIndexes> = store.Table(),
 }
 
 pub State is store.Tables
@@ -51,18 +60,35 @@ pub fn State.add_game(edit self, id: Str, game: Game) {
   }
 }
 
-pub fn State.remove_game(edit self, id: Str) {
+// Its outcomes are left for `sweep`. Nobody can read them meanwhile, since that takes a game.
+pub fn State.remove_game(edit self, id: Str, now: Moment) {
   // A new table won't compile until it's listed here.
-  State { games: _, islands: _, outcomes: _ } = self
+  State { games: _, islands: _, outcomes: _, sweeps: _ } = self
   @games.remove(id)
   _ = @islands.remove_range(:under(id))
-  _ = @outcomes.remove_range(:under(id))
+  @sweeps.put(id, now)
+}
+
+// Removes the next few of a deleted game's outcomes.
+pub fn State.sweep(edit self, id: Str, now: Moment) {
+  if @islands.count_under(id) > 0 { panic("a deleted game has no islands") }
+  for done, key in @outcomes.all().under(id).limit(max_outcomes_removed).keys() {
+    invariant (old @outcomes).size() - @outcomes.size() <= done
+
+    @outcomes.remove(key)
+  }
+
+  if @outcomes.count_under(id) == 0 { @sweeps.remove(id) } else { @sweeps.put(id, now + 1ms) }
 }
 
 fn State.remove_island(edit self, id: Str, name: Str) {
   game = @games.get(id) else panic("an island is in a game")
   @islands.remove((id, name))
-  for night in 1..=game.nights_scored { @outcomes.remove((id, night, name)) }
+  for night in 1..=game.nights_scored {
+    invariant (old @outcomes).size() - @outcomes.size() < night
+
+    @outcomes.remove((id, night, name))
+  }
 }
 
 // Scores today's night in a game that isn't over, and returns the night's number.
@@ -135,7 +161,7 @@ pub fn State.island_kept_by(self, member: Str, id: Str) -> (Text, Island)? {
 // library calls it as that member.
 pub fn State.remove_some_of_member(edit self, edit tx: Tx, _member_id: Str) -> Bool {
   if @games.all_with_key(it => it.host, tx.user_id).limit(1).keys() is [id] {
-    @remove_game(id)
+    @remove_game(id, tx.now)
     return true
   }
 
@@ -149,7 +175,8 @@ pub State is saved_state.Stored {
   keeps_members = true
 
   fn rules(before: State, after: State, edit tx: Tx) {
-    State { games, islands, outcomes } = after  // A new table won't compile until it's listed here.
+    // A new table won't compile until it's listed here.
+    State { games, islands, outcomes, sweeps } = after
 
     in_order = games.all_changes(before.games, (id, was, now) => {
       was is none
@@ -245,6 +272,14 @@ pub State is saved_state.Stored {
     is_small = before.outcomes.size() - outcomes.size() <= max_outcomes_removed
     kept_is_small = tx.keeps_rule("outcomes are removed a few at a time", is_small)
     proved require kept_is_small
+
+    is_swept = games.all_changes(before.games, (id, _, now) => now is not none or sweeps.has(id))
+      and sweeps.all_changes(before.sweeps, (id, _, due) => {
+        due is not none or outcomes.count_under(id) == 0
+      })
+
+    kept_is_swept = tx.keeps_rule("a deleted game is swept until it has no outcomes", is_swept)
+    proved require kept_is_swept
 
     scores_add_up = islands.all_changes(before.islands, ((id, name), was, now) => {
       score = now?.score else return true
