@@ -430,6 +430,22 @@ test "a spoil needs a real clock and a day to act in, and can be called off" wit
   })
 }
 
+test "a spoil doesn't pass to a newcomer who takes the name of a player who left" with scenarios {
+  with_server(() => {
+    class = start_game(sign_up("hana"))
+    ann = class.new_player("ann")
+    expect class.host.put("{class.path}/spoil", anns_quartz).status() == 200
+    expect ann.delete("/me").status() == 204
+    wait(1m)
+    expect class.join(sign_up("bo"), "ann").status() == 201
+    plan = class.host.get("{class.path}/spoil")
+
+    _ = class.end_day(1)
+    expect class.end_day(2).body.count("spoiled_by") == 0
+    expect plan.json_at("spoil") == "null"
+  })
+}
+
 // The scene runs twice, with the spoil and without it, and players have to be sent just the same.
 test "no player can tell that a spoil has been ordered" with scenarios {
   two_worlds.run(with_server, worlds => {
