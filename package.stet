@@ -7,6 +7,7 @@ limits src/main.stet
   // `including` lets an operator link a subfolder to another disk, which they name in MORE_DATA.
   may edit ($DATA or data) including $MORE_DATA
   only src/islands may use src/clocks.Timepiece.secret_fault
+  only src/state may use src/game.Game.spoil_target
   // These give away the true time: a lighthouse starts out exactly right, enough new islands would
   // average to it, and a night can be played out on a copy of a game.
   only src/state may use src/game.Game.new_lighthouse, src/game.Game.end_day

@@ -77,6 +77,9 @@ pub fn Game.spoil_shown_to(self, member: Str) -> Spoil? {
   if member == @host { @spoil } else { none }
 }
 
+// The island that tonight's spoil is for. It's a secret, so package.stet limits who may ask.
+pub fn Game.spoil_target(self) -> Text? { @spoil?.island }
+
 // Replaces any earlier order, so at most one clock is spoiled in a night.
 pub fn Game.order_spoil(edit self, spoil: Spoil?) { @spoil = spoil }
 

@@ -255,6 +255,19 @@ pub State is saved_state.Stored {
     kept_on_time = tx.keeps_rule("until a day's time is up, only the host changes a game", on_time)
     proved require kept_on_time
 
+    // A name can be taken again, so a spoil that outlasted its island would reach someone else's.
+    has_target = games.all_changes(before.games, (id, was, now) => {
+      now?.spoil_target() is not some(name)
+        or was?.spoil_target() == name
+        or islands.has((id, name))
+    })
+      and islands.all_changes(before.islands, ((id, name), _, now) => {
+        now is not none or games.get(id)?.spoil_target() != name
+      })
+
+    kept_has_target = tx.keeps_rule("a spoil is for an island that's there", has_target)
+    proved require kept_has_target
+
     written_once = outcomes.all_changes(before.outcomes, ((id, night, name), was, now) => {
       if now is none {
         not islands.has((id, name))

@@ -169,6 +169,20 @@ test "until a day's time is up, only the host changes a game" {
   expect breaks("only the host", each("ann", ""), state => _ = state.end_day("g", Moment.epoch()))
 }
 
+fn spoil(edit state: State, island: islands.Name) {
+  _ = state.games.update("g", one => one.order_spoil(Spoil { island, clock: :quartz, rate: 9 }))
+}
+
+test "a spoil is for an island that's there" {
+  expect is_allowed("hana", state => spoil(edit state, "skye"))
+  expect breaks("a spoil is", "hana", state => spoil(edit state, "atlantis"))
+
+  var spoiled = sample()
+  spoil(edit spoiled, "skye")
+  expect breaks_from(spoiled, "a spoil is", "ann", state => state.islands.remove(("g", "skye")))
+  expect is_allowed_from(spoiled, "ann", state => state.remove_island("g", "skye"))
+}
+
 test "an outcome is written on its night, and lasts as long as its island" {
   before = scored()
   key = ("g", 1, "skye")
