@@ -45,7 +45,8 @@ GUIDE.md has the rules of play. These aren't in it.
 - A day that's ended early, or more than a tenth of a day late, is followed by a whole day from then.
   So an outage costs one night at most.
 - A request that arrives just after nightfall counts for the new day.
-- A new spoil replaces the night's earlier one. None can be ordered on the last day.
+- A new spoil replaces the night's earlier one. None can be ordered on the last day. One is called
+  off if its island's keeper deletes their account.
 - Players who tie share a place. Lighthouses are in each night's report, but not in the standings.
 - A game that's over can still be read. To an outsider, a game doesn't exist (404).
 - A player can't leave a game, since rejoining would wipe a bad score. Deleting an account deletes its

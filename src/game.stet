@@ -81,7 +81,9 @@ pub fn Game.spoil_shown_to(self, member: Str) -> Spoil? {
 pub fn Game.spoil_target(self) -> Text? { @spoil?.island }
 
 // Replaces any earlier order, so at most one clock is spoiled in a night.
-pub fn Game.order_spoil(edit self, spoil: Spoil?) { @spoil = spoil }
+pub fn Game.order_spoil(edit self, spoil: Spoil) { @spoil = spoil }
+
+pub fn Game.without_spoil(self) -> Game { Game { ..self, spoil: none } }
 
 fn Game.fault_for(self, name: Str) -> (Kind, Fault)? {
   spoil = try @spoil

@@ -79,9 +79,7 @@ fn order_spoil(caller: SignedIn<Text>, request: Request, id: Str, spoil: Spoil) 
 
 fn cancel_spoil(caller: SignedIn<Text>, request: Request, id: Str) -> Response {
   database.write(request, caller, (state, tx) => {
-    var hosted = access.hosted_game(state, tx.user_id, id)
-    hosted.order_spoil(none)
-    state.games.put(id, hosted)
+    state.games.put(id, access.hosted_game(state, tx.user_id, id).without_spoil())
     http.empty(204)
   })
 }

@@ -83,6 +83,7 @@ pub fn State.sweep(edit self, id: Str, now: Moment) {
 
 fn State.remove_island(edit self, id: Str, name: Str) {
   game = @games.get(id) else panic("an island is in a game")
+  if game.spoil_target() == name { @games.put(id, game.without_spoil()) }
   @islands.remove((id, name))
   for night in 1..=game.nights_scored {
     invariant (old @outcomes).size() - @outcomes.size() < night
@@ -248,8 +249,12 @@ pub State is saved_state.Stored {
 
     tx.guard_rule("readings come out of the day's allowance", within_allowance)
 
-    on_time = games.all_old_rows(before.games, game => {
-      game.host == tx.user_id or (game.ends_at is some(due) and due <= tx.now)
+    on_time = games.all_changes(before.games, (id, was, now) => {
+      game = was else return true
+      spoil_lapsed = game.spoil_target() is some(name)
+        and not islands.has((id, name))
+        and now == game.without_spoil()
+      game.host == tx.user_id or (game.ends_at is some(due) and due <= tx.now) or spoil_lapsed
     })
 
     kept_on_time = tx.keeps_rule("until a day's time is up, only the host changes a game", on_time)

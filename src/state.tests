@@ -183,6 +183,26 @@ test "a spoil is for an island that's there" {
   expect is_allowed_from(spoiled, "ann", state => state.remove_island("g", "skye"))
 }
 
+test "a player calls off no spoil, but by leaving the island that it's for" {
+  var spoiled = sample()
+  add_island(edit spoiled, "g", "mull", "bo")
+  spoil(edit spoiled, "skye")
+  game = spoiled.games.get("g") else panic("there's no game")
+  expect breaks_from(
+    spoiled,
+    "only the host",
+    each("ann", "bo"),
+    state => state.games.put("g", game.without_spoil()),
+  )
+  expect breaks_from(spoiled, "only the host", "ann", state => {
+    state.remove_island("g", "skye")
+    spoil(edit state, "mull")
+  })
+
+  spoiled.remove_island("g", "mull")
+  expect spoiled.games.get("g") == game
+}
+
 test "an outcome is written on its night, and lasts as long as its island" {
   before = scored()
   key = ("g", 1, "skye")
