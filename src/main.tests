@@ -264,6 +264,26 @@ test "a liar has one vote however often they're asked, and is outvoted" with sce
   })
 }
 
+test "a correction is suggested only if it would be accepted" with scenarios {
+  with_server(() => {
+    class = start_game(sign_up("hana"))
+    (ann, bo) = (class.new_player("ann"), class.new_player("bo"))
+    lie = each(-86_400_000, 86_400_000)
+    _ = bo.patch("{class.path}/clocks/quartz", json.object().put("correction", lie).finish())
+    _ = class.ask(ann, "bo")
+
+    island = ann.get("{class.path}/island")
+    middle = (island.int_at("agreement.best.earliest") + island.int_at("agreement.best.latest")) / 2
+    for at, kind in ["pendulum", "quartz", "chronometer"] {
+      needed = middle - island.int_at("clocks.{at}.face")
+      reply =
+        ann.patch("{class.path}/clocks/{kind}", json.object().put("correction", needed).finish())
+      expect island.json_at("clocks.{at}.suggested_correction")
+        == if reply.status() == 200 { "{needed}" } else { "null" }
+    }
+  })
+}
+
 test "a liar who overlaps pulls `best` aside, and `majority` still holds the truth" with scenarios {
   with_server(() => {
     class = start_game(sign_up("hana"))
