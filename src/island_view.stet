@@ -2,7 +2,7 @@
 import json { Json }
 import ./access { Seat }
 import ./agreement
-import ./clocks { Kind, Timepiece }
+import ./clocks { Correction, Kind, Timepiece }
 import ./islands { Claim }
 import ./links { Reading }
 import ./ranges { Range }
@@ -15,7 +15,7 @@ data ClockView {
   age: Int,
   correction: Int,
   trim: Int,
-  suggested_correction: Int?,
+  suggested_correction: Correction?,
 }
 
 ClockView is Json { writes_null = true }
