@@ -40,6 +40,7 @@ GUIDE.md has the rules of play. These aren't in it.
 - Anyone with the invitation may join until the game is over. They start with no points, with clocks
   that are within 3,000 ticks of the truth, and with a claim of 5,000 on the quartz.
 - A correction or a margin is at most 86,400,000 ticks, and a trim at most 43,200 either way.
+- No correction is suggested without a `majority`, or if it would be over that limit.
 - A refused request costs no allowance. Readings and unspent allowance are gone at nightfall.
 - An island answers for free, and as its claim stands at that moment, so a player can mislead others.
 - A day that's ended early, or more than a tenth of a day late, is followed by a whole day from then.

@@ -8,7 +8,7 @@ import ./links { Reading }
 import ./ranges { Range }
 
 // `suggested_correction` would set the clock to the middle of where most islands agree. There's
-// none unless they're a majority.
+// none unless they're a majority, and the clock is within a day of it.
 data ClockView {
   kind: Kind,
   face: Int,
@@ -129,7 +129,7 @@ fn describe_clock(clock: Timepiece, agreed: AgreementView?) -> ClockView {
     correction: clock.correction,
     trim: clock.trim,
     suggested_correction: if agreed is some(found) and found.majority is not none {
-      found.best.middle() - clock.face
+      Correction.of(found.best.middle() - clock.face)
     } else {
       none
     },
