@@ -98,7 +98,7 @@ pub spec fn Game.nightfall(self) -> Int { @true_time + 10_800_000 }
 
 // Scores every island's claim, and moves on to the next sunset. Returns each outcome by name.
 pub fn Game.end_day(edit self, edit islands: Map<Text, Island>, now: Moment) -> Map<Text, Outcome> {
-  claim @nights_scored == old @nights_scored + 1
+  claim @nights_scored == old @nights_scored + 1 and @spoil is none
   claim not (old self).is_over() and @host == old @host and @settings == old @settings
   claim every name: Text {
     if (old islands).get(name) is some(was) {

@@ -95,6 +95,7 @@ fn State.remove_island(edit self, id: Str, name: Str) {
 // Scores today's night in a game that isn't over, and returns the night's number.
 pub fn State.end_day(edit self, id: Str, now: Moment) -> Int {
   claim (old @games).row(id)?.day() == result and @games.row(id)?.nights_scored == result
+  claim @games.row(id)?.spoil_target() is none
 
   // Every island of the game is scored, against that game's own true time at nightfall.
   claim (old @games).row(id) is some(played) and every name: Text {
@@ -249,16 +250,21 @@ pub State is saved_state.Stored {
 
     tx.guard_rule("readings come out of the day's allowance", within_allowance)
 
-    on_time = games.all_changes(before.games, (id, was, now) => {
+    only_host = games.all_changes(before.games, (id, was, now) => {
       game = was else return true
       spoil_lapsed = game.spoil_target() is some(name)
         and not islands.has((id, name))
         and now == game.without_spoil()
-      game.host == tx.user_id or (game.ends_at is some(due) and due <= tx.now) or spoil_lapsed
+      ended_when_due = game.ends_at is some(due)
+        and due <= tx.now
+        and night_fell(before, after, id) is not none
+        and now?.spoil_target() is none
+      game.host == tx.user_id or ended_when_due or spoil_lapsed
     })
 
-    kept_on_time = tx.keeps_rule("until a day's time is up, only the host changes a game", on_time)
-    proved require kept_on_time
+    kept_only_host =
+      tx.keeps_rule("only the host changes a game, but for nightfall and a lapsed spoil", only_host)
+    proved require kept_only_host
 
     // A name can be taken again, so a spoil that outlasted its island would reach someone else's.
     has_target = games.all_changes(before.games, (id, was, now) => {

@@ -173,6 +173,18 @@ fn spoil(edit state: State, island: islands.Name) {
   _ = state.games.update("g", one => one.order_spoil(Spoil { island, clock: :quartz, rate: 9 }))
 }
 
+test "when a day's time is up, anyone may end it, but only the host may spoil a clock" {
+  var overdue = sample()
+  overdue.games.put("g", Game("hana", "invitation", Settings { title: "g" }, Moment.epoch() - 24h))
+  other = each("ann", "")
+  expect is_allowed_from(overdue, other, state => _ = state.end_day("g", Moment.epoch()))
+  expect breaks_from(overdue, "only the host", other, state => spoil(edit state, "skye"))
+  expect breaks_from(overdue, "only the host", other, state => {
+    _ = state.end_day("g", Moment.epoch())
+    spoil(edit state, "skye")
+  })
+}
+
 test "a spoil is for an island that's there" {
   expect is_allowed("hana", state => spoil(edit state, "skye"))
   expect breaks("a spoil is", "hana", state => spoil(edit state, "atlantis"))
