@@ -38,8 +38,8 @@ The numbers are those of the rules in [NOTES.md](NOTES.md).
    A night's report shows each island's saved range and points. The standings are only tested.
 2. **A reading's range is the other island's answer, widened by the whole round trip.** If the answer
    was right, so is the range, however the delay was split. Its ends are whole ticks. The answer is
-   that island's claimed clock, corrected, with its margin. That the route asks the island that was
-   named, and that an unspoiled lighthouse is right, are only tested.
+   the named island's claimed clock, corrected, with its margin. That an unspoiled lighthouse is
+   right is only tested.
 3. **No correction makes a clock run backward.** Whatever its correction, trim and fault, a running
    clock keeps within 1% of the true pace. No route or job sets a saved clock back.
 4. **If most of the islands that a player asked were right, the `majority` that they're shown holds
@@ -47,8 +47,9 @@ The numbers are those of the rules in [NOTES.md](NOTES.md).
    readings were. More than half of the islands gave a reading that holds each end of `majority`.
    `best` covers every tick that as many islands were right about as the `votes` that are shown.
    `outvoted` and the suggested corrections are only tested.
-5. **No island ever has more readings than its game's allowance,** and only a night renews that. An
-   island that's asking is refused for its allowance just when it has had it all.
+5. **No island ever has more readings than its game's allowance,** and only a night renews that.
+   Every reading that's sent counts against it, and an island is refused for its allowance just when
+   it has had it all. The allowance is an island's, so someone with two accounts gets two.
 6. **A night scores every island of its game, against that game's own true time at nightfall,**
    whichever route or job makes it fall. Nothing but a night moves the true time or a score. Nights
    fall one at a time, and an outcome never changes, though it's deleted with its island.

@@ -7,6 +7,7 @@ import ./access { Seat }
 import ./clocks { Correction, Kind, Trim }
 import ./island_view { IslandView, describe }
 import ./islands { Claim, Island }
+import ./links { Reading }
 import ./state { database, State }
 
 pub fn add_routes(edit router: http.Router<Text>) {
@@ -49,23 +50,40 @@ data Asking is Json { from: islands.Name }
 
 fn ask_for_reading(caller: SignedIn<Text>, request: Request, id: Str, asking: Asking) -> Response {
   database.write(request, caller, (state, tx) => {
-    var seat = access.seat(state, tx.user_id, id)
-    access.check_not_over(seat.game)
-    if asking.from == seat.name {
-      fail error.bad_request("An island can't ask itself.", code: "own_island")
-    }
-
-    other =
-      state.islands.get((id, asking.from)) else fail error.not_found("No island has that name.")
-    reading = seat.island.ask(
-      asking.from, other, seat.game.settings.allowance,
-    ) catch islands.AllowanceSpent(_) {
-      fail error.conflict("You have had all of today's readings.", code: "allowance_spent")
-    }
-
-    state.islands.put((id, seat.name), seat.island)
-    Created(reading).respond()
+    Created(take_reading(edit state, tx.user_id, id, asking.from)).respond()
   })
+}
+
+fn take_reading(edit state: State, member: Str, id: Str, from: Str) -> Reading {
+  // Whatever reading is sent counts against the member's own island.
+  claim if succeeds {
+    (old state).island_kept_by(member, id) is some((name, was))
+      and state.islands.row((id, name))?.readings == was.readings + [result]
+  }
+
+  // It comes from the island that was named, and out of that game's allowance.
+  claim if succeeds { last Island.ask returned reading and reading == result }
+  claim before Island.ask(_, name, other, allowance) {
+    name == from
+      and (old state).islands.row((id, from)) == other
+      and (old state).games.row(id)?.settings.allowance == allowance
+  }
+
+  var seat = access.seat(state, member, id)
+  access.check_not_over(seat.game)
+  if from == seat.name {
+    fail error.bad_request("An island can't ask itself.", code: "own_island")
+  }
+
+  other = state.islands.get((id, from)) else fail error.not_found("No island has that name.")
+  reading = seat.island.ask(
+    from, other, seat.game.settings.allowance,
+  ) catch islands.AllowanceSpent(_) {
+    fail error.conflict("You have had all of today's readings.", code: "allowance_spent")
+  }
+
+  state.islands.put((id, seat.name), seat.island)
+  reading
 }
 
 // Saves a change to the caller's island, and replies with the island.
