@@ -16,7 +16,24 @@ The spec is a short brief. These are the readings that were chosen, and the owne
 - **What if a player makes no claim?** Their last one stands, and is scored again, as a neglected
   time server goes on advertising its error.
 - **When is an island that I asked "right", in rule 4, if it changed its answer?** When all of its
-  readings that day hold the true time. Its vote is its narrowest, which may be the wrong one.
+  readings that day hold the true time. Its vote is its narrowest, which may be the wrong one,
+  even if it has since put that right. Its latest could count instead.
+- **What should be suggested when places tie for `best`?** The middle of them all, which is the center
+  of the narrowest claim that covers them. But most islands may rule that tick out. With one spoiled
+  lighthouse, one good one and a neighbor whose margin covers both, it's some 2,200 ticks off, and
+  nobody is `outvoted`. There could be no suggestion instead.
+- **Is an account a person?** It's taken to be. So with a second account and the invitation, a player
+  gets a second allowance and vote, a host can play, and one person can take all 50 seats. A player
+  who deletes their account can rejoin under the same name with no points and a new allowance. A host
+  can't approve or remove a player, or change the invitation.
+- **Who may host, and how long is a game kept?** Anyone who signs up, and until its host deletes it.
+  The largest game takes about 2 MB of memory, so with 50 helpers each account can fill 90 MB. Once
+  memory is full, no night falls and no reading is taken in any game, and only a game's own host can
+  delete it. Finished games also count toward a player's 500 islands. For a server that's open to the
+  public, hosts could need approval, and finished games could expire.
+- **May a correction give away the night's length?** It does, to within 2,000 ticks, if it's too large
+  to be fed in by sunset, since one tick in 2,000 is. That's a poorer clue to the true time than one
+  lighthouse's reading, so it's allowed. A fixed amount each night would hide it.
 
 ## Rules that must always hold
 

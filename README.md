@@ -63,14 +63,20 @@ The numbers are those of the rules in [NOTES.md](NOTES.md).
    keeper and its claim alone. Only its keeper adds or removes it, unless its host deletes the whole
    game. A host keeps no island in their own game.
 
+   **Only the host orders a spoil.** It's for an island that's in the game, and goes if that does.
+
+**Deleting is done in small steps,** of at most 500 outcomes, and a deleted game stays in the queue
+until it has none left. That those steps succeed when memory is full is only tested.
+
 ### Where the proofs stop
 
 - They cover the calls that return, and take the store's word for what its tables do. Signing in,
   a handler's passing on the real caller, and writing a reply as JSON are only tested.
 - The proof of secrecy is in src/secrecy.stet, which lists what may be known. Clocks' faces are on that
-  list, and are meant to be clues. The proof wouldn't notice a secret that was copied into a listed
-  field, or into an outcome. For a fault, its proof of `GET /games/ID` starts from the islands that
-  were found. It leaves out `GET /games`, the writes' replies and refusals, and timing.
+  list, and are meant to be clues. What's left of a large correction also gives the true time, to
+  within 2,000 ticks. The proof wouldn't notice a secret that was copied into a listed field, or into
+  an outcome. For a fault, its proof of `GET /games/ID` starts from the islands that were found. It
+  leaves out `GET /games`, the writes' replies and refusals, and timing.
 - Rule 5, and that a host keeps no island, are proved of a server that started empty.
 
 ## What's checked as it runs
@@ -91,8 +97,10 @@ time. The compiler checks that.
 - That no route at all gives away a secret. Each test plays two worlds that differ only in a spoil, a
   fault that's at work, or the true time, and compares what's sent. Another lists the fields that a
   player is sent, and another that the true time can't be worked out from last night's.
-- That a fair request is accepted, and that a spoil reaches the clock that it names.
+- That a fair request is accepted, and that a spoil or a correction reaches the clock that it names.
+- How clocks drift with age and temperature, and that they run on overnight.
 - Nightfall by the wall clock, and that nothing is lost or done twice after a crash or when requests
   come at once.
 
 test/run.stet plays the largest game, of 50 players and 365 nights, on the built server.
+test/full.stet fills that server's memory with such games, and then deletes some.
