@@ -310,6 +310,38 @@ test "a liar who overlaps pulls `best` aside, and `majority` still holds the tru
   })
 }
 
+test "no correction is suggested to a time between two places that tie" with scenarios {
+  with_server(() => {
+    class = start_game(sign_up("hana"))
+    (ann, bo, cy) = (class.new_player("ann"), class.new_player("bo"), class.new_player("cy"))
+    gannet = class.ask(ann, "gannet")
+
+    // Bo is 4,000 ticks fast and sure of himself. Cy's margin covers both him and gannet.
+    face = bo.put("{class.path}/claim", `{"clock":"quartz","margin":50}`).int_at("clocks.1.face")
+    _ = bo.patch(
+      "{class.path}/clocks/quartz",
+      json.object().put("correction", gannet.int_at("range.earliest") + 4_000 - face).finish(),
+    )
+    _ = cy.put("{class.path}/claim", `{"clock":"quartz","margin":20000}`)
+    fast = class.ask(ann, "bo")
+    _ = class.ask(ann, "cy")
+
+    tied = ann.get("{class.path}/island")
+    expect tied.int_at("agreement.votes") == 2 and tied.json_at("agreement.outvoted") == "[]"
+    expect tied.int_at("agreement.best.earliest") == gannet.int_at("range.earliest")
+    expect tied.int_at("agreement.best.latest") == fast.int_at("range.latest")
+    for at in 0..3 {
+      expect tied.json_at("clocks.{at}.suggested_correction") == "null"
+    }
+
+    // Asking another island settles it.
+    _ = class.ask(ann, "petrel")
+    settled = ann.get("{class.path}/island")
+    time = settled.int_at("clocks.1.face") + settled.int_at("clocks.1.suggested_correction")
+    expect gannet.int_at("range.earliest") <= time <= gannet.int_at("range.latest")
+  })
+}
+
 test "a night scores each claim, feeds in corrections and renews the allowance" with scenarios {
   with_server(() => {
     class = start_game(sign_up("hana"))
