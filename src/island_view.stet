@@ -85,6 +85,15 @@ pub fn describe(id: Str, seat: Seat) -> IslandView {
       }
   }
 
+  // A suggestion sets its clock to a time that most of the islands that were asked allow, each by
+  // the reading that it votes with.
+  claim every clock in result.clocks {
+    if clock.suggested_correction is some(correction) {
+      2 * votes_for(links.one_for_each_island(result.readings), clock.face + correction)
+        > links.senders(result.readings).size
+    }
+  }
+
   island = seat.island
   agreed = describe_agreement(island.readings)
   prove every time: Int {
