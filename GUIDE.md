@@ -19,14 +19,21 @@ later, which is an eighth of a day. Nobody knows just how long the night will la
    ticks. A player's island says what their claim would: their clock, corrected, with their margin.
 
 2. **See where they agree.** Each island that you asked has one vote, with its narrowest reading.
-   `best` is where most agree. If several places tie, it stretches over them all, and its middle may
-   be in none of them, so ask another island. `majority` is wider, but holds the true time as long as
-   more than half of them were right. Ask three, and one liar can't pull `majority` off the truth.
+   `best` is where most agree, and `votes` is how many do. `majority` is wider, but holds the true
+   time as long as more than half of them were right. Ask three, and one liar can't pull `majority`
+   off the truth.
 
-3. **Correct a clock.** Its `suggested_correction` would set it to the middle of `best`. A clock never
-   jumps. It runs a little fast or slow until the correction is in, by at most 5,400 ticks in an
-   evening and about 37,800 overnight, so a large one takes days. A new `correction` replaces what's
-   left of the last one. A `trim` is added to the clock's rate, and stays until you change it.
+   `places` lists the ranges that have that many votes, earliest first. If it has more than one,
+   there's a tie, and `best` stretches over them all, gaps included. Your readings can't say which
+   place is right, but asking another island may settle it.
+
+3. **Correct a clock.** Its `suggested_correction` would set it to the middle of `best`. It's null if
+   there's no `majority`, or if there's a tie and that middle is in none of the `places`.
+
+   A clock never jumps. It runs a little fast or slow until the correction is in, by at most 5,400
+   ticks in an evening and about 37,800 overnight, so a large one takes days. A new `correction`
+   replaces what's left of the last one. A `trim` is added to the clock's rate, and stays until you
+   change it.
 
 4. **Claim.** Choose a clock and a `margin`. Leave room for what the readings couldn't tell you, and
    for an eighth of a day's drift. Your claim stands, night after night, until you change it.

@@ -18,10 +18,6 @@ The spec is a short brief. These are the readings that were chosen, and the owne
 - **When is an island that I asked "right", in rule 4, if it changed its answer?** When all of its
   readings that day hold the true time. Its vote is its narrowest, which may be the wrong one,
   even if it has since put that right. Its latest could count instead.
-- **What should be suggested when places tie for `best`?** The middle of them all, which is the center
-  of the narrowest claim that covers them. But most islands may rule that tick out. With one spoiled
-  lighthouse, one good one and a neighbor whose margin covers both, it's some 2,200 ticks off, and
-  nobody is `outvoted`. There could be no suggestion instead.
 - **Is an account a person?** It's taken to be. So with a second account and the invitation, a player
   gets a second allowance and vote, a host can play, and one person can take all 50 seats. A player
   who deletes their account can rejoin under the same name with no points and a new allowance. A host
@@ -45,6 +41,8 @@ The spec is a short brief. These are the readings that were chosen, and the owne
 5. Nobody gets more readings in a day than the allowance.
 6. Each night is scored once, and its scores never change.
 7. Nobody is told the true time or the spoiled clock early, and nobody else can touch my island.
+8. A suggested correction always sets the clock to a time that more than half of the islands that I
+   asked allow.
 
 ## Other rules that a user would notice
 
@@ -57,7 +55,8 @@ GUIDE.md has the rules of play. These aren't in it.
 - Anyone with the invitation may join until the game is over. They start with no points, with clocks
   that are within 3,000 ticks of the truth, and with a claim of 5,000 on the quartz.
 - A correction or a margin is at most 86,400,000 ticks, and a trim at most 43,200 either way.
-- No correction is suggested without a `majority`, or if it would be over that limit.
+- No correction is suggested that would be over that limit.
+- Two stretches with no tick between them are one of `places`, which is shown even with no `majority`.
 - A refused request costs no allowance. Readings and unspent allowance are gone at nightfall.
 - An island answers for free, and as its claim stands at that moment, so a player can mislead others.
 - A day that's ended early, or more than a tenth of a day late, is followed by a whole day from then.

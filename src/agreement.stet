@@ -86,11 +86,28 @@ fn stretched(so_far: Range?, time: Tick) -> Range {
   Range { earliest: min(range.earliest, time), latest: max(range.latest, time) }
 }
 
-// `best` is where the most ranges agree, and `votes` is how many do. If several places tie, it
+// Each unbroken run of ticks that have at least `needed` votes, earliest first.
+fn places_with(ranges: [Range], needed: Int) -> List<Range> {
+  require needed >= 1
+
+  // Votes only rise where a range begins, and only fall after one ends.
+  starts = ranges.map(range => range.earliest).filter(time => votes(ranges, time) >= needed)
+  ends = ranges.map(range => range.latest).filter(time => votes(ranges, time + 1) < needed)
+  var places = List<Range>(), next = starts.min()
+  while next is some(earliest) {
+    latest = ends.filter(time => time >= earliest).min() else panic("every place ends")
+    places.push(Range { earliest, latest })
+    next = starts.filter(time => time > latest).min()
+  }
+
+  places
+}
+
+// `best` is where the most ranges agree, and `votes` is how many do. If several `places` tie, it
 // covers them all. A liar who partly overlaps the others can pull it off the true time.
 //
 // `majority` covers every tick that more than half of the ranges hold. It's wider, but safe.
-pub data Agreement { votes: Int, best: Range, majority: Range? }
+pub data Agreement { votes: Int, best: Range, places: List<Range>, majority: Range? }
 
 pub fn find(ranges: [Range]) -> Agreement? {
   claim (result is none) == ranges.is_empty()
@@ -125,7 +142,12 @@ pub fn find(ranges: [Range]) -> Agreement? {
   if ranges.is_empty() { return none }
   most = most_votes(ranges)
   best = held_by(ranges, most) else panic("some tick has the most votes")
-  Agreement { votes: most, best, majority: held_by(ranges, ranges.size / 2 + 1) }
+  Agreement {
+    votes: most,
+    best,
+    places: places_with(ranges, most),
+    majority: held_by(ranges, ranges.size / 2 + 1),
+  }
 }
 
 // The part that all of the ranges which hold `time` have in common begins where one of them does.

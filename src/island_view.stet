@@ -5,10 +5,10 @@ import ./agreement
 import ./clocks { Correction, Kind, Timepiece }
 import ./islands { Claim }
 import ./links { Reading }
-import ./ranges { Range }
+import ./ranges { Range, Tick }
 
-// `suggested_correction` would set the clock to the middle of where most islands agree. There's
-// none unless they're a majority, and the clock is within a day of it.
+// `suggested_correction` would set the clock to the agreed time. There's none unless there is such
+// a time, and the clock is within a day of it.
 data ClockView {
   kind: Kind,
   face: Int,
@@ -21,8 +21,23 @@ data ClockView {
 ClockView is Json { writes_null = true }
 
 // `outvoted` is the islands whose range has nothing in common with `best`.
-data AgreementView { asked: Int, votes: Int, best: Range, majority: Range?, outvoted: List<Text> }
+data AgreementView {
+  asked: Int,
+  votes: Int,
+  best: Range,
+  places: List<Range>,
+  majority: Range?,
+  outvoted: List<Text>,
+}
+
 AgreementView is Json { writes_null = true }
+
+// The middle of `best`, if it has the most votes and they're a majority. After a tie it may lie
+// between two places, and the readings can't say which is right.
+fn AgreementView.agreed_time(self) -> Tick? {
+  middle = @best.middle()
+  if @majority is not none and @places.any(place => place.holds(middle)) { middle } else { none }
+}
 
 pub data IslandView {
   game: Text,
@@ -110,7 +125,7 @@ pub fn describe(id: Str, seat: Seat) -> IslandView {
     day: seat.game.day(),
     score: island.score,
     forecast: island.forecast,
-    clocks: island.clocks.map(clock => describe_clock(clock, agreed)),
+    clocks: island.clocks.map(clock => describe_clock(clock, agreed?.agreed_time())),
     claimed: island.claimed,
     readings_left: seat.game.settings.allowance - island.readings.size,
     readings: island.readings,
@@ -125,20 +140,21 @@ fn describe_agreement(readings: [Reading]) -> AgreementView? {
     asked: voters.size,
     votes: found.votes,
     best: found.best,
+    places: found.places,
     majority: found.majority,
     outvoted: voters.filter(voter => not voter.range.overlaps(found.best)).map(voter => voter.from),
   }
 }
 
-fn describe_clock(clock: Timepiece, agreed: AgreementView?) -> ClockView {
+fn describe_clock(clock: Timepiece, agreed_time: Tick?) -> ClockView {
   ClockView {
     kind: clock.kind,
     face: clock.face,
     age: clock.age,
     correction: clock.correction,
     trim: clock.trim,
-    suggested_correction: if agreed is some(found) and found.majority is not none {
-      Correction.of(found.best.middle() - clock.face)
+    suggested_correction: if agreed_time is some(time) {
+      Correction.of(time - clock.face)
     } else {
       none
     },

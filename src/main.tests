@@ -330,6 +330,7 @@ test "no correction is suggested to a time between two places that tie" with sce
     expect tied.int_at("agreement.votes") == 2 and tied.json_at("agreement.outvoted") == "[]"
     expect tied.int_at("agreement.best.earliest") == gannet.int_at("range.earliest")
     expect tied.int_at("agreement.best.latest") == fast.int_at("range.latest")
+    expect tied.json_at("agreement.places") == "[{gannet.json_at("range")},{fast.json_at("range")}]"
     for at in 0..3 {
       expect tied.json_at("clocks.{at}.suggested_correction") == "null"
     }
@@ -636,7 +637,7 @@ test "a player whose clock is spoiled is sent these fields, and no others" with 
     expect fields_of(ann.get("{class.path}/island"))
       == "game name day score forecast clocks kind face age correction trim suggested_correction "
         + "claim clock margin readings_left readings from round_trip said earliest latest range "
-        + "agreement asked votes best majority outvoted"
+        + "agreement asked votes best places majority outvoted"
     expect fields_of(ann.get(class.path))
       == "id invitation settings title nights allowance day_seconds nights_scored day day_ends_at "
         + "lighthouses standings place name score"

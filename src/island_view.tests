@@ -1,0 +1,64 @@
+fn range(earliest: Tick, latest: Tick) -> Range { Range { earliest, latest } }
+
+fn heard(from: Str, said: Range) -> Reading { Reading { from, round_trip: 0, said, range: said } }
+
+// Each range is a different island's, which is named by its position from 1.
+fn agreement_of(given: [Range]) -> AgreementView {
+  readings = List.filled_by(given.size, at => heard("{at + 1}", given[at]))
+  describe_agreement(readings) else panic("an island was asked")
+}
+
+// What's suggested for a clock that shows 1000. A maser is the one kind that's set exactly.
+fn suggestion(agreed: AgreementView) -> Int? {
+  describe_clock(Timepiece(:maser, 1_000), agreed.agreed_time()).suggested_correction
+}
+
+test "nothing is suggested between two places that tie" {
+  agreed = agreement_of([range(100, 200), range(4_000, 4_100), range(0, 9_000)])
+  expect agreed.votes == 2 and agreed.best == range(100, 4_100) and agreed.majority == agreed.best
+  expect agreed.places == [range(100, 200), range(4_000, 4_100)]
+  expect suggestion(agreed) is none
+}
+
+test "a fourth island settles a tie" {
+  agreed = agreement_of([range(100, 200), range(4_000, 4_100), range(0, 9_000), range(150, 300)])
+  expect agreed.votes == 3 and agreed.best == range(150, 200) and agreed.majority == agreed.best
+  expect agreed.places == [agreed.best] and agreed.outvoted == ["2"]
+  expect suggestion(agreed) == -825
+}
+
+test "the middle of a tie is suggested if it's in one of the places" {
+  agreed = agreement_of([range(0, 1_000), range(100, 700), range(800, 900)])
+  expect agreed.best == range(100, 900) and agreed.places == [range(100, 700), range(800, 900)]
+  expect suggestion(agreed) == -500
+}
+
+test "it takes a tick between two stretches to make them two places" {
+  joined = agreement_of([range(0, 1_000), range(100, 200), range(201, 300)])
+  expect joined.places == [range(100, 300)] and suggestion(joined) == -800
+
+  apart = agreement_of([range(0, 1_000), range(100, 199), range(201, 300)])
+  expect apart.places == [range(100, 199), range(201, 300)] and suggestion(apart) is none
+}
+
+test "with no majority there are places, but no suggestion" {
+  agreed = agreement_of([range(100, 300), range(301, 500)])
+  expect agreed.votes == 1 and agreed.places == [range(100, 500)] and agreed.majority is none
+  expect suggestion(agreed) is none
+}
+
+test "a middle that a majority hold isn't suggested if other places have more votes" {
+  wide = range(0, 1_000)
+  agreed = agreement_of([wide, wide, wide, range(100, 200), range(800, 900)])
+  expect agreed.votes == 4 and agreed.majority == wide and suggestion(agreed) is none
+}
+
+test "an island holds the middle only by the reading that it votes with" {
+  agreed = describe_agreement([
+    heard("gannet", range(100, 200)),
+    heard("bo", range(4_000, 4_100)),
+    heard("cy", range(0, 9_000)),
+    heard("bo", range(0, 9_000)),
+  ]) else panic("an island was asked")
+  expect agreed.places.size == 2 and suggestion(agreed) is none
+}
