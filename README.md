@@ -46,7 +46,8 @@ The numbers are those of the rules in [NOTES.md](NOTES.md).
    the true time.** An island counts once, however often it was asked, and is right if all of its
    readings were. More than half of the islands gave a reading that holds each end of `majority`.
    `best` covers every tick that as many islands were right about as the `votes` that are shown.
-   `outvoted` and the suggested corrections are only tested.
+   `places` are in order and don't touch, and hold just the ticks that have those votes. `outvoted`
+   is only tested.
 5. **No island ever has more readings than its game's allowance,** and only a night renews that.
    Every reading that's sent counts against it, and an island is refused for its allowance just when
    it has had it all. The allowance is an island's, so someone with two accounts gets two.
@@ -64,6 +65,10 @@ The numbers are those of the rules in [NOTES.md](NOTES.md).
    game. A host keeps no island in their own game.
 
    **Only the host orders a spoil.** It's for an island that's in the game, and goes if that does.
+8. **A suggested correction sets the clock to a time that more than half of the islands that were
+   asked allow,** each by its narrowest reading. It's the middle of `best`, and it's suggested just
+   when that tick has the `votes` that are shown, they're a majority, and the correction is within
+   its limit.
 
 **Deleting is done in small steps,** of at most 500 outcomes, and a deleted game stays in the queue
 until it has none left. That those steps succeed when memory is full is only tested.

@@ -86,21 +86,86 @@ fn stretched(so_far: Range?, time: Tick) -> Range {
   Range { earliest: min(range.earliest, time), latest: max(range.latest, time) }
 }
 
-// Each unbroken run of ticks that have at least `needed` votes, earliest first.
-fn places_with(ranges: [Range], needed: Int) -> List<Range> {
-  require needed >= 1
+pub spec fn is_in(places: [Range], time: Int) -> Bool {
+  any place in places { place.earliest <= time <= place.latest }
+}
 
-  // Votes only rise where a range begins, and only fall after one ends.
-  starts = ranges.map(range => range.earliest).filter(time => votes(ranges, time) >= needed)
-  ends = ranges.map(range => range.latest).filter(time => votes(ranges, time + 1) < needed)
-  var places = List<Range>(), next = starts.min()
-  while next is some(earliest) {
-    latest = ends.filter(time => time >= earliest).min() else panic("every place ends")
-    places.push(Range { earliest, latest })
-    next = starts.filter(time => time > latest).min()
+// Whether they're in order, with at least a tick between any two.
+pub spec fn are_apart(places: [Range]) -> Bool {
+  every j in 0..places.size {
+    every i in 0..j { places[i].latest + 1 < places[j].earliest }
+  }
+}
+
+// The first tick after `after` that has at least `needed` votes, given that `after` itself hasn't.
+fn next_start(ranges: [Range], needed: Int, after: Int) -> Tick? {
+  proved require holders(ranges, after) < needed
+  claim if result is some(start) { start > after and holders(ranges, start) >= needed }
+  claim every time: Int {
+    if time > after and holders(ranges, time) >= needed { result is some(start) and start <= time }
   }
 
-  places
+  prove every time: Int {
+    if time > after and holders(ranges, time) >= needed {
+      any range in ranges {
+        after < range.earliest <= time and holders(ranges, range.earliest) >= needed
+      }
+    }
+  } by {
+    votes_rise_at_a_start(ranges, needed, after, time)
+  }
+
+  ranges
+    .map(range => range.earliest)
+    .filter(time => time > after and votes(ranges, time) >= needed)
+    .min()
+}
+
+// The last of the unbroken run of ticks from `start` that have at least `needed` votes.
+fn place_end(ranges: [Range], needed: Int, start: Tick) -> Tick {
+  proved require holders(ranges, start) >= needed
+  claim result >= start and holders(ranges, result + 1) < needed
+  claim every time: Int {
+    if start <= time <= result { holders(ranges, time) >= needed }
+  }
+
+  prove every time: Int {
+    if time >= start and holders(ranges, time) < needed {
+      any range in ranges {
+        start <= range.latest < time and holders(ranges, range.latest + 1) < needed
+      }
+    }
+  } by {
+    votes_fall_after_an_end(ranges, needed, start, time)
+  }
+
+  ends = ranges
+    .map(range => range.latest)
+    .filter(time => time >= start and votes(ranges, time + 1) < needed)
+  ends.min() else panic("every place ends")
+}
+
+// The places that have `needed` votes, earliest first. `first` is where the first of them begins.
+fn places_from(ranges: [Range], needed: Int, first: Tick) -> List<Range> {
+  proved require holders(ranges, first) >= needed
+  claim every time: Int {
+    is_in(result, time) == (time >= first and holders(ranges, time) >= needed)
+  }
+
+  claim are_apart(result)
+
+  var places = List<Range>(), earliest = first
+  loop {
+    invariant earliest >= first and holders(ranges, earliest) >= needed
+    invariant are_apart(places) and every place in places { place.latest + 1 < earliest }
+    invariant every time: Int {
+      is_in(places, time) == (first <= time < earliest and holders(ranges, time) >= needed)
+    }
+
+    latest = place_end(ranges, needed, earliest)
+    places.push(Range { earliest, latest })
+    earliest = next_start(ranges, needed, latest + 1) else return places
+  }
 }
 
 // `best` is where the most ranges agree, and `votes` is how many do. If several `places` tie, it
@@ -126,6 +191,13 @@ pub fn find(ranges: [Range]) -> Agreement? {
     }
   }
 
+  // `places` are just the ticks that have those votes.
+  claim if result is some(found) {
+    are_apart(found.places) and every time: Int {
+      is_in(found.places, time) == (holders(ranges, time) == found.votes)
+    }
+  }
+
   // A minority can't lead anyone astray, whatever it says.
   claim every true_time: Int {
     if 2 * holders(ranges, true_time) > ranges.size {
@@ -145,7 +217,7 @@ pub fn find(ranges: [Range]) -> Agreement? {
   Agreement {
     votes: most,
     best,
-    places: places_with(ranges, most),
+    places: places_from(ranges, most, best.earliest),
     majority: held_by(ranges, ranges.size / 2 + 1),
   }
 }
@@ -205,4 +277,28 @@ proof fn the_ends_are_enough(ranges: [Range], time: Int) {
 
   no_fewer_holders(ranges, time, shared_start(ranges, time))
   no_fewer_holders(ranges, time, shared_end(ranges, time))
+}
+
+proof fn votes_rise_at_a_start(ranges: [Range], needed: Int, from: Int, to: Int) {
+  require from < to, holders(ranges, from) < needed <= holders(ranges, to)
+  claim any range in ranges {
+    from < range.earliest <= to and holders(ranges, range.earliest) >= needed
+  }
+
+  no_fewer_holders(ranges, to, max(from, shared_start(ranges, to)))
+}
+
+proof fn votes_fall_after_an_end(ranges: [Range], needed: Int, from: Int, to: Int) {
+  require from <= to, holders(ranges, to) < needed <= holders(ranges, from)
+  claim any range in ranges {
+    from <= range.latest < to and holders(ranges, range.latest + 1) < needed
+  }
+
+  decreases to - from
+
+  if holders(ranges, to - 1) < needed {
+    votes_fall_after_an_end(ranges, needed, from, to - 1)
+  } else if every range in ranges { range.latest != to - 1 } {
+    no_fewer_holders(ranges, to - 1, to)
+  }
 }

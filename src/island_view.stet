@@ -100,12 +100,35 @@ pub fn describe(id: Str, seat: Seat) -> IslandView {
       }
   }
 
+  // `places` are in order, and hold just the ticks that have those votes.
+  claim if result.agreement is some(shown) {
+    agreement.are_apart(shown.places) and every time: Int {
+      agreement.is_in(shown.places, time)
+        == (votes_for(links.one_for_each_island(result.readings), time) == shown.votes)
+    }
+  }
+
   // A suggestion sets its clock to a time that most of the islands that were asked allow, each by
   // the reading that it votes with.
   claim every clock in result.clocks {
     if clock.suggested_correction is some(correction) {
       2 * votes_for(links.one_for_each_island(result.readings), clock.face + correction)
         > links.senders(result.readings).size
+    }
+  }
+
+  // It's made just when the middle of `best` has the `votes`, they're a majority, and it's in
+  // reach.
+  claim if result.agreement is some(shown) {
+    middle = (shown.best.earliest + shown.best.latest).floor_div(2)
+    is_agreed = votes_for(links.one_for_each_island(result.readings), middle) == shown.votes
+      and 2 * shown.votes > shown.asked
+    every clock in result.clocks {
+      if is_agreed and -86_400_000 <= middle - clock.face <= 86_400_000 {
+        clock.suggested_correction == middle - clock.face
+      } else {
+        clock.suggested_correction is none
+      }
     }
   }
 
