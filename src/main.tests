@@ -88,6 +88,37 @@ test "settings that make no sense are refused" with scenarios {
   })
 }
 
+const the_key = "tide-and-time-wait-1"
+
+fn offer_key(member: TestClient, key: Str) -> Reply {
+  member.with_header("Hosting-Key", key).post("/games", `{"title":"a"}`)
+}
+
+fn needs_key(reply: Reply) -> Bool {
+  reply.status() == 403 and reply.text_at("error") == "hosting_key_needed"
+}
+
+test "once a hosting key is set, it's needed to start a game, and for nothing else" with scenarios {
+  with_server(() => {
+    hana = sign_up("hana")
+    class = start_game(hana)
+    expect offer_key(sign_up("ivo"), "anything").status() == 201
+
+    start(["HOSTING_KEY={the_key}"])
+    expect needs_key(hana.post("/games", `{"title":"a"}`))
+    for wrong in ["tide-and-time-wait-", "TIDE-AND-TIME-WAIT-1", "tide-and-time-wait-11", ""] {
+      expect needs_key(offer_key(hana, wrong))
+    }
+
+    expect hana.get("/games").int_at("games.size") == 1
+    expect offer_key(hana, the_key).status() == 201
+    expect offer_key(anonymous(), the_key).status() == 401
+
+    _ = class.new_player("ann")
+    expect class.end_day(1).status() == 201 and hana.delete(class.path).status() == 204
+  })
+}
+
 test "an invitation gives a player one island with three clocks" with scenarios {
   with_server(() => {
     class = start_game(sign_up("hana"))
