@@ -13,4 +13,5 @@ limits src/main.stet
   only src/state may use src/game.Game.new_lighthouse, src/game.Game.end_day
   only src/playing may use src/game.Game.new_island
   only src/nights may use src/state.State.end_day
+  only src/hosting_key may use settings.Secret.expose
   nobody may use saved_state.Tx.skip_proof

@@ -11,6 +11,7 @@ import server/saved_state
 import server/verbs { Verbs }
 import ./accounts
 import ./hosting
+import ./hosting_key { HostingKey }
 import ./nights
 import ./playing
 import ./secrecy
@@ -33,7 +34,8 @@ fn sign_in(request: http.SignInRequest) -> auth.SignIn<Text> {
   members.identify_caller(request, database.members())
 }
 
-// HOSTS lists the names that the server answers to, and DATA is the folder for its data.
+// HOSTS lists the names that the server answers to, and DATA is the folder for its data. If
+// HOSTING_KEY is set, it's needed to start a game.
 fn main() {
   system.private_file_modes()  // so that this machine's other users can't read what it saves
   host = settings.host("HOST") else "127.0.0.1"
@@ -46,7 +48,8 @@ fn main() {
 
   // Check the settings first, since opening the data may upgrade it, and that can't be undone.
   http_config.validate(host)
-  with saved_state.Store = database.open() {
+  key = HostingKey.from_settings()
+  with settings.Given = settings.give(key), saved_state.Store = database.open() {
     cores.each(config.core_count(port), _ => {
       http.serve(
         host,

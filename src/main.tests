@@ -6,7 +6,8 @@ import server/request_search
 import server/rules
 import server/two_worlds
 import server/scenarios {
-  Reply, TestClient, anonymous, as_user, becomes_true, day, kill, start, stored_rows, wait,
+  Reply, TestClient, anonymous, as_user, becomes_true, day, kill, main_host, run_command, start,
+  stored_rows, wait,
 }
 import ./clocks
 import ./game { Game }
@@ -116,6 +117,23 @@ test "once a hosting key is set, it's needed to start a game, and for nothing el
 
     _ = class.new_player("ann")
     expect class.end_day(1).status() == 201 and hana.delete(class.path).status() == 204
+  })
+}
+
+test "a hosting key of under 16 characters stops the server before it touches its data"
+    with scenarios {
+  scenarios.run(main, autostart: false, () => {
+    // The last has 16 bytes, but only 15 characters.
+    for short in ["tide-and-time-1", "", "tide-and-tíme-1"] {
+      refused = run_command("HOSTING_KEY={short} DATA=data PORT=8090")
+      expect refused.exit_code == 2 and refused.stderr.contains("HOSTING_KEY")
+      expect not (refused.stdout + refused.stderr).contains("tide")
+    }
+
+    expect main_host().edit_disk(disk => disk.files.is_empty())
+    start(["HOSTING_KEY=tide-and-time-16"])
+    expect anonymous().get("/").status() == 200
+    expect not main_host().edit_disk(disk => disk.files.is_empty())
   })
 }
 
