@@ -10,6 +10,7 @@ import server/members
 import server/saved_state
 import server/verbs { Verbs }
 import ./accounts
+import ./game
 import ./hosting
 import ./hosting_key { HostingKey }
 import ./nights
@@ -17,6 +18,9 @@ import ./playing
 import ./secrecy
 import ./state { database }
 import ./watching
+
+// A game is only ever made by `start_game`, once the hosting key has admitted the request.
+claim before game.Game.new(_, _, _, _) inside hosting.start_game { HostingKey.admits returned true }
 
 const guide: Str = embed "../GUIDE.md"
 
