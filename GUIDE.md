@@ -77,6 +77,9 @@ Bodies are JSON. Send the `token` from signing up or logging in as `Authorizatio
 To retry a request in a game safely, send the same `Idempotency-Key` header each time. A refusal has
 an `error` code and a `message`.
 
+If the server has a hosting key, `POST /games` needs it too, as the header `Hosting-Key: KEY`, or it
+gets 403 `hosting_key_needed`. Ask whoever runs the server. No other request needs it.
+
 | Who | Request | Body, or what it shows |
 |-|-|-|
 | Anyone | `GET /` | This guide |

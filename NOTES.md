@@ -43,6 +43,7 @@ The spec is a short brief. These are the readings that were chosen, and the owne
 7. Nobody is told the true time or the spoiled clock early, and nobody else can touch my island.
 8. A suggested correction always sets the clock to a time that more than half of the islands that I
    asked allow.
+9. When a hosting key is set, nobody starts a game without it.
 
 ## Other rules that a user would notice
 
@@ -70,3 +71,5 @@ GUIDE.md has the rules of play. These aren't in it.
   islands, their outcomes, and the games that it hosts.
 - A game can be deleted even when the server's memory is full. It's gone at once, and its nights are
   erased in the background.
+- A missing or wrong hosting key is refused before the body is checked, and even on a repeat of a
+  request that had the right one. A `Hosting-Key` header that's sent twice counts as wrong.

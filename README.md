@@ -12,7 +12,7 @@ scores each night by the narrowest true claim about the time. The host may secre
     tmp/main
 
 It listens on `HOST` and `PORT` (127.0.0.1:8080), and saves its data in the folder `DATA` (data).
-This plays a first day, in which the host ends the day early:
+With no hosting key set, this plays a first day, in which the host ends the day early:
 
     send() { curl -s -X "$2" "127.0.0.1:8080$3" -H "Authorization: Bearer $1" ${4:+--json} ${4:+"$4"}; echo; }
     field() { sed "s/.*\"$1\":\"\([^\"]*\)\".*/\1/"; }
@@ -28,6 +28,26 @@ This plays a first day, in which the host ends the day early:
     send $ann PATCH $game/clocks/quartz "{\"correction\": $fix}"
     send $ann PUT $game/claim '{"clock": "quartz", "margin": 300}'
     send $hana POST $game/nights '{"day": 1}'
+
+### In public
+
+**Set `HOSTING_KEY` on a public server.** Without it, anyone who signs up can start games until memory
+is full. Then no night falls and no reading is taken in any game, until some game's host deletes it.
+
+Use a random value, such as one from `openssl rand -hex 16`, and share it with the people you trust to
+host. They send it in the header `Hosting-Key` to start a game. The server won't start if it's set to
+fewer than 16 characters, or is empty. A header can't carry a line break, or a space at either end, so
+with such a key nobody could host.
+
+The key doesn't protect against:
+
+- **Anyone who has it.** The largest game takes about 2 MB of memory, and each account may host 50.
+- **Games that are already there.** Setting or changing the key removes none. Their hosts can still play
+  them out, and nobody else can delete them.
+- **Strangers who sign up,** or who join a game whose invitation they have. Accounts take memory too,
+  and so do the replies that are kept for a player's `Idempotency-Key`s.
+- **Guessing, listening in or a flood of requests.** Wrong keys aren't counted or slowed, and the server
+  speaks plain HTTP, so put it behind a proxy that has TLS and doesn't log the header.
 
 ## What's proved
 
@@ -69,6 +89,9 @@ The numbers are those of the rules in [NOTES.md](NOTES.md).
    asked allow,** each by its narrowest reading. It's the middle of `best`, and it's suggested just
    when that tick has the `votes` that are shown, they're a majority, and the correction is within
    its limit.
+9. **When a hosting key is set, no route or job makes a new game without it.** Only `POST /games` makes
+   one, and only after a `Hosting-Key` header has matched the key byte for byte. Reading the key from
+   `HOSTING_KEY` is only tested. The proof wouldn't notice a saved game being copied under a new id.
 
 **Deleting is done in small steps,** of at most 500 outcomes, and a deleted game stays in the queue
 until it has none left. That those steps succeed when memory is full is only tested.
@@ -94,7 +117,7 @@ The limits on games and players are only checked in that way. The job that ends 
 time is up, on every call.
 
 package.stet limits which modules may read a clock's fault, or call what would give away the true
-time. The compiler checks that.
+time, and lets just one read the hosting key. The compiler checks that.
 
 ## What's only tested
 
@@ -102,6 +125,8 @@ time. The compiler checks that.
 - That no route at all gives away a secret. Each test plays two worlds that differ only in a spoil, a
   fault that's at work, or the true time, and compares what's sent. Another lists the fields that a
   player is sent, and another that the true time can't be worked out from last night's.
+- That a short hosting key stops the server, that no other request needs the key, and that it's in no
+  reply, log or saved data.
 - That a fair request is accepted, and that a spoil or a correction reaches the clock that it names.
 - How clocks drift with age and temperature, and that they run on overnight.
 - Nightfall by the wall clock, and that nothing is lost or done twice after a crash or when requests
@@ -109,3 +134,4 @@ time. The compiler checks that.
 
 test/run.stet plays the largest game, of 50 players and 365 nights, on the built server.
 test/full.stet fills that server's memory with such games, and then deletes some.
+test/empty_key.stet checks that it won't start with an empty hosting key.

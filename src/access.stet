@@ -1,8 +1,21 @@
 // Who may do what. Someone who has no part in a game gets 404, as if it didn't exist.
 import error
+import settings
+import server/http { Request }
 import ./game { Game }
+import ./hosting_key { HostingKey }
 import ./islands { Island }
 import ./state { State }
+
+// Only starting a game needs the key. Its host can run it afterward, even if the key has changed.
+pub fn check_may_host(request: Request) {
+  if not settings.Given<HostingKey>.get().admits(request) {
+    fail error.forbidden(
+      "To start a game, send this server's Hosting-Key.",
+      code: "hosting_key_needed",
+    )
+  }
+}
 
 // The game, for its host or one of its players.
 pub fn game(state: State, member: Str, id: Str) -> Game {

@@ -29,7 +29,10 @@ pub fn add_routes(edit router: http.Router<Text>) {
 
 data Started is Json { id: Text, invitation: Text, settings: Settings }
 
-fn start_game(caller: SignedIn<Text>, request: Request, settings: Settings) -> Response {
+fn start_game(caller: SignedIn<Text>, request: Request, body: http.Later<Settings>) -> Response {
+  // This comes before the write, so that a repeat needs the key too.
+  access.check_may_host(request)
+  settings = body.read()
   database.write(request, caller, (state, tx) => {
     (id, invitation) = (tx.new_id(), codec.hex(Random.bytes(16)))
     state.add_game(id, Game(tx.user_id, invitation, settings, tx.now))

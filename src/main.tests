@@ -6,8 +6,8 @@ import server/request_search
 import server/rules
 import server/two_worlds
 import server/scenarios {
-  Reply, TestClient, anonymous, as_user, becomes_true, day, kill, main_host, run_command, start,
-  stored_rows, wait,
+  Reply, TestClient, anonymous, as_user, becomes_true, checkpoint, close, connect_to,
+  count_writes_containing, day, kill, main_host, run_command, start, stored_rows, wait, write_bytes,
 }
 import ./clocks
 import ./game { Game }
@@ -96,7 +96,9 @@ fn offer_key(member: TestClient, key: Str) -> Reply {
 }
 
 fn needs_key(reply: Reply) -> Bool {
-  reply.status() == 403 and reply.text_at("error") == "hosting_key_needed"
+  reply.status() == 403
+    and reply.text_at("error") == "hosting_key_needed"
+    and not reply.contains(the_key)
 }
 
 test "once a hosting key is set, it's needed to start a game, and for nothing else" with scenarios {
@@ -105,18 +107,77 @@ test "once a hosting key is set, it's needed to start a game, and for nothing el
     class = start_game(hana)
     expect offer_key(sign_up("ivo"), "anything").status() == 201
 
+    since = checkpoint()
     start(["HOSTING_KEY={the_key}"])
     expect needs_key(hana.post("/games", `{"title":"a"}`))
-    for wrong in ["tide-and-time-wait-", "TIDE-AND-TIME-WAIT-1", "tide-and-time-wait-11", ""] {
+    for wrong in ["tide-and-time-wait-", "TIDE-AND-TIME-WAIT-1", "tide-and-time-wait-11"] {
       expect needs_key(offer_key(hana, wrong))
     }
 
     expect hana.get("/games").int_at("games.size") == 1
-    expect offer_key(hana, the_key).status() == 201
+    started = offer_key(hana, the_key)
+    expect started.status() == 201 and not started.contains(the_key)
     expect offer_key(anonymous(), the_key).status() == 401
 
     _ = class.new_player("ann")
     expect class.end_day(1).status() == 201 and hana.delete(class.path).status() == 204
+    expect since.places_reached(the_key).is_empty() and count_writes_containing(the_key) == 0
+  })
+}
+
+// Tries to start a game with a header that a TestClient can't send.
+fn offer_raw_key(token: Str, key: [u8]) -> Reply {
+  head = "POST /games HTTP/1.1\r\nhost: 127.0.0.1\r\nauthorization: Bearer {token}\r\n"
+    + "content-type: application/json\r\ncontent-length: 13\r\nhosting-key: "
+  connect_to("raw", scenarios.port)
+  reply = write_bytes("raw", concat([head, key, "\r\n\r\n", `{"title":"a"}`]), 1s)
+  close("raw")
+  reply
+}
+
+test "a malformed key is ignored if none is set, and is otherwise just wrong" with scenarios {
+  with_server(() => {
+    token = anonymous().post("/join", "name=hana&password=hana+password", :form).text_at("token")
+    empty_binary_and_doubled: List<List<u8>> = [
+      [],
+      [0xff],
+      concat([the_key, "\r\nhosting-key: ", the_key]),
+    ]
+    for key in empty_binary_and_doubled {
+      expect offer_raw_key(token, key).contains("HTTP/1.1 201")
+    }
+
+    start(["HOSTING_KEY={the_key}"])
+    for key in empty_binary_and_doubled {
+      expect offer_raw_key(token, key).contains("hosting_key_needed")
+    }
+  })
+}
+
+test "the key is checked before the body, and on a repeat too" with scenarios {
+  scenarios.run(main, settings: ["HOSTING_KEY={the_key}"], () => {
+    hana = sign_up("hana")
+    expect needs_key(hana.post("/games", `{"title":" "}`))
+    expect hana.with_header("Hosting-Key", the_key).post("/games", `{"title":" "}`).status() == 400
+
+    retrier = hana.with_header("idempotency-key", "k")
+    expect needs_key(offer_key(retrier, "wrong"))
+    id = offer_key(retrier, the_key).text_at("id")
+    expect needs_key(offer_key(retrier, "wrong"))
+    expect offer_key(retrier, the_key).text_at("id") == id
+  })
+}
+
+test "a host who has only the old key can run their game, but not start another" with scenarios {
+  scenarios.run(main, settings: ["HOSTING_KEY={the_key}"], () => {
+    class = start_game(sign_up("hana").with_header("Hosting-Key", the_key))
+    _ = class.new_player("ann")
+    start(["HOSTING_KEY=une-clé-toute-neuve"])
+    expect needs_key(class.host.post("/games", `{"title":"a"}`))
+    expect offer_key(sign_up("ivo"), "une-clé-toute-neuve").status() == 201
+
+    expect class.host.put("{class.path}/spoil", anns_quartz).status() == 200
+    expect class.end_day(1).status() == 201 and class.host.delete(class.path).status() == 204
   })
 }
 
