@@ -1,36 +1,5 @@
 # Notes
 
-## Open questions about the spec
-
-The spec is a short brief. These are the readings that were chosen, and the owner may want others.
-
-- **Does the true time follow the wall clock?** No. If it did, a player's own watch would beat every
-  clock in the game, and whoever was awake just before nightfall would win. So it stands still at
-  sunset while the day is played, and moves when night falls.
-- **Who is the host?** Whoever starts a game. A host knows which clock is spoiled, so can't keep an
-  island in that game.
-- **How long is a spoiled clock a secret?** Until the night that it affected has been scored. That
-  night's report then names it, so that players can learn from it.
-- **Where does the truth come from?** The spec only has players asking each other, which would leave
-  a first player nobody to ask. So every game also has three lighthouses, which the service keeps.
-- **What if a player makes no claim?** Their last one stands, and is scored again, as a neglected
-  time server goes on advertising its error.
-- **When is an island that I asked "right", in rule 4, if it changed its answer?** When all of its
-  readings that day hold the true time. Its vote is its narrowest, which may be the wrong one,
-  even if it has since put that right. Its latest could count instead.
-- **Is an account a person?** It's taken to be. So with a second account and the invitation, a player
-  gets a second allowance and vote, a host can play, and one person can take all 50 seats. A player
-  who deletes their account can rejoin under the same name with no points and a new allowance. A host
-  can't approve or remove a player, or change the invitation.
-- **Who may host, and how long is a game kept?** Anyone who signs up, and until its host deletes it.
-  The largest game takes about 2 MB of memory, so with 50 helpers each account can fill 90 MB. Once
-  memory is full, no night falls and no reading is taken in any game, and only a game's own host can
-  delete it. Finished games also count toward a player's 500 islands. For a server that's open to the
-  public, hosts could need approval, and finished games could expire.
-- **May a correction give away the night's length?** It does, to within 2,000 ticks, if it's too large
-  to be fed in by sunset, since one tick in 2,000 is. That's a poorer clue to the true time than one
-  lighthouse's reading, so it's allowed. A fixed amount each night would hide it.
-
 ## Rules that must always hold
 
 1. A range that misses the true time always scores below one that contains it.
@@ -49,6 +18,18 @@ The spec is a short brief. These are the readings that were chosen, and the owne
 
 GUIDE.md has the rules of play. These aren't in it.
 
+- The true time doesn't follow the wall clock, or a player's own watch would beat every clock.
+- Whoever starts a game is its host. They know the spoil, so they can't keep an island in it.
+- A game is kept until its host deletes it. Finished games count toward the limits below.
+- An account is a person. So a second one gets its own allowance and vote, and a player who deletes
+  theirs can rejoin afresh. A host can't approve or remove a player, or change the invitation.
+- Every game has three lighthouses, which the service keeps, so a first player has someone to ask.
+- A player who makes no claim is scored on their last one.
+- A spoiled clock is a secret until the report of the night that it affected.
+- An island votes with its narrowest reading, even if it has since changed its answer. In rule 4 it's
+  right if all of its readings that day were, and in rule 8 it allows what its vote does.
+- What's left of a correction that's too large to be fed in by sunset may give away the night's
+  length, to within 2,000 ticks.
 - A game has 1 to 365 nights, an allowance of 1 to 50, and days of 10 seconds to a week. Its first
   day begins when it's started.
 - A game has at most 50 players. A member hosts at most 50 games, and keeps at most 500 islands.
