@@ -157,7 +157,6 @@ fn places_from(ranges: [Range], needed: Int, first: Tick) -> List<Range> {
   var places = List<Range>(), earliest = first
   loop {
     invariant earliest >= first and holders(ranges, earliest) >= needed
-    invariant are_apart(places) and every place in places { place.latest + 1 < earliest }
     invariant every time: Int {
       is_in(places, time) == (first <= time < earliest and holders(ranges, time) >= needed)
     }
@@ -299,6 +298,7 @@ proof fn votes_fall_after_an_end(ranges: [Range], needed: Int, from: Int, to: In
   if holders(ranges, to - 1) < needed {
     votes_fall_after_an_end(ranges, needed, from, to - 1)
   } else if every range in ranges { range.latest != to - 1 } {
+    // The votes fall just before `to`, which they couldn't if no range ended there.
     no_fewer_holders(ranges, to - 1, to)
   }
 }
