@@ -46,7 +46,7 @@ The key doesn't protect against:
   them out, and nobody else can delete them.
 - **Strangers who sign up,** or who join a game whose invitation they have. Accounts take memory too,
   and so do the replies that are kept for a player's `Idempotency-Key`s.
-- **Guessing, listening in or a flood of requests.** Wrong keys aren't counted or slowed, and the server
+- **Guessing, listening in or a flood of requests.** Wrong keys lock nobody out, and the server
   speaks plain HTTP, so put it behind a proxy that has TLS and doesn't log the header.
 
 ## What's proved

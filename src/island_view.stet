@@ -73,6 +73,8 @@ spec fn islands_open_to(readings: [Reading], time: Int) -> Int {
 
 pub fn describe(id: Str, seat: Seat) -> IslandView {
   claim result.readings == seat.island.readings
+  claim result.clocks.map(clock => (clock.kind, clock.face))
+    == seat.island.clocks.map(clock => (clock.kind, clock.face))
   claim (result.agreement?.asked else 0) == links.senders(result.readings).size
 
   // If most of the islands that were asked were right, the true time is in the `majority` that's
