@@ -13,6 +13,10 @@
 8. A suggested correction always sets the clock to a time that more than half of the islands that I
    asked allow.
 9. When a hosting key is set, nobody starts a game without it.
+10. If I claim a clock's `safe_margin`, and don't adjust it again that day, I hit, unless that clock is
+    spoiled or my `majority` was wrong.
+11. The budget tells me nothing that I couldn't work out from the guide and from what I've already
+    been shown.
 
 ## Other rules that a user would notice
 
@@ -30,6 +34,12 @@ GUIDE.md has the rules of play. These aren't in it.
   right if all of its readings that day were, and in rule 8 it allows what its vote does.
 - What's left of a correction that's too large to be fed in by sunset may give away the night's
   length, to within 2,000 ticks.
+- In rule 11, whatever my island or a report had on show counts, whether or not I looked. So
+  `holdover` counts what was fed in overnight, even if I replace the rest of that correction unseen.
+- A budget may point to a spoiled clock, or come close to the true time. Rule 7 allows that, since
+  it's only a sum on the player's own clues.
+- Nights that fell before the server had budgets teach them nothing. Such a clock has the table's
+  `bias` and no `holdover` until the next night falls, though its age counts.
 - A game has 1 to 365 nights, an allowance of 1 to 50, and days of 10 seconds to a week. Its first
   day begins when it's started.
 - A game has at most 50 players. A member hosts at most 50 games, and keeps at most 500 islands.
@@ -47,7 +57,8 @@ GUIDE.md has the rules of play. These aren't in it.
 - A new spoil replaces the night's earlier one. None can be ordered on the last day. One is called
   off if its island's keeper deletes their account.
 - Players who tie share a place. Lighthouses are in each night's report, but not in the standings.
-- A game that's over can still be read. To an outsider, a game doesn't exist (404).
+- A game that's over can still be read, but for its budgets, which get 409 `game_over`. A host who asks
+  for a budget gets 403 `is_host` even then. To an outsider, a game doesn't exist (404).
 - A player can't leave a game, since rejoining would wipe a bad score. Deleting an account deletes its
   islands, their outcomes, and the games that it hosts.
 - A game can be deleted even when the server's memory is full. It's gone at once, and its nights are
