@@ -777,6 +777,32 @@ test "a game that's over can be read, but not played" with scenarios {
   })
 }
 
+// The last build without budgets saved this data in a scene, and sent Ann these replies. Her game
+// is on its fourth day, and she has asked the lighthouses. Never write them again with a later
+// build.
+const old_data = embed "before_budgets/data/"
+const old_game: Str = embed "before_budgets/replies/game.json"
+const old_island: Str = embed "before_budgets/replies/island.json"
+const old_night: Str = embed "before_budgets/replies/night.json"
+
+test "a game that was saved before there were budgets carries on" with scenarios {
+  scenarios.run(main, autostart: false, () => {
+    for (name, bytes) in old_data {
+      main_host().edit_disk(disk => disk.write_file("data/{name}", bytes))
+    }
+
+    start([])
+    (hana, ann) = (log_in("hana"), log_in("ann"))
+    path = "/games/{ann.get("/games").text_at("games.0.id")}"
+    expect ann.get(path).body == old_game
+    expect ann.get("{path}/island").body == old_island
+    expect ann.get("{path}/nights/3").body == old_night
+
+    expect hana.post("{path}/nights", `{"day":4}`).status() == 201
+    expect ann.get("{path}/island").int_at("day") == 5
+  })
+}
+
 test "an old session needs the password to delete the account" with scenarios {
   with_server(() => {
     ann = sign_up("ann")
