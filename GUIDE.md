@@ -89,6 +89,7 @@ gets 403 `hosting_key_needed`. Ask whoever runs the server. No other request nee
 | Member | `GET /games` | The games that you host or play |
 | Member | `POST /islands` | `{"invitation": "from the host", "name": "skye"}` |
 | Player | `GET /games/ID/island` | Your clocks, your readings and where they agree |
+| Player | `GET /games/ID/budget` | How wrong each of your clocks may be. It costs no allowance |
 | Player | `POST /games/ID/readings` | `{"from": "gannet"}` |
 | Player | `PATCH /games/ID/clocks/quartz` | `{"correction": -120, "trim": 300}`, or either one |
 | Player | `PUT /games/ID/claim` | `{"clock": "quartz", "margin": 300}` |

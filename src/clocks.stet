@@ -3,7 +3,7 @@
 // A rate is the number of ticks that a clock gains in a day, and is negative if it loses them.
 import json { Json }
 import server/store
-import ./ranges { Span, Tick, ticks_per_day }
+import ./ranges { Bounds, Span, Tick, ticks_per_day }
 
 // `per_degree` is added to the rate for each degree above `mild`, and `per_day` for each day of
 // age. The rest are bounds, either way, on what's left to chance: the `bias` that a clock is made
@@ -18,6 +18,12 @@ pub table Kind | per_degree: Int | per_day: Int | bias: Int | wander: Int | set_
 pub Kind is Json
 
 pub const mild = 20
+
+// The real temperature is within this many degrees of a forecast.
+pub const forecast_error = 3
+
+// How far wander and a wrong forecast can move a rate, either way.
+fn Kind.slack(self) -> Int { @wander + forecast_error * @per_degree.abs() }
 
 // A correction is fed in at one tick in this many, which is the 500 ppm of a real kernel.
 pub const slew_period = 2_000
@@ -96,5 +102,19 @@ pub fn Timepiece.run(edit self, elapsed: Span, temperature: Temperature) -> Int 
 fn Timepiece.steady_rate(self, temperature: Temperature) -> Int {
   claim -120_000 <= result <= 120_000
 
-  @bias + @kind.per_degree * (temperature - mild) + @kind.per_day * @age + @trim + @fault
+  @bias + @known_part(temperature) + @fault
+}
+
+// The part of its rate that its keeper can work out from the guide.
+fn Timepiece.known_part(self, temperature: Temperature) -> Int {
+  @kind.per_degree * (temperature - mild) + @kind.per_day * @age + @trim
+}
+
+// What its keeper knows of its bias.
+pub fn Timepiece.bias_bounds(self) -> Bounds { Bounds { least: -@kind.bias, most: @kind.bias } }
+
+// The rates that it may run at under this forecast, unless it's spoiled.
+pub fn Timepiece.rate_bounds(self, forecast: Temperature) -> Bounds {
+  (bias, known, slack) = (@bias_bounds(), @known_part(forecast), @kind.slack())
+  Bounds { least: bias.least + known - slack, most: bias.most + known + slack }
 }

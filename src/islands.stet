@@ -2,7 +2,7 @@
 // it's a lighthouse.
 import json { Json }
 import server/store
-import ./clocks { Correction, Fault, Kind, Timepiece, Trim, jitter }
+import ./clocks { Correction, Fault, Kind, Timepiece, Trim, forecast_error, jitter }
 import ./links { Distance, Harbor, Reading }
 import ./ranges { Range, Span, Tick, ticks_per_day }
 
@@ -23,11 +23,9 @@ pub table Lighthouse | distance: Int {
 // All players are equally far from everything, so that none has a better seat.
 pub const player_distance = 10
 
-// The real temperature is within `forecast_error` of a forecast.
 type Forecast = Int where coldest <= it <= hottest
 const coldest = 5
 const hottest = 35
-pub const forecast_error = 3
 
 // "When night falls, the true time will be within `margin` ticks of what this clock shows."
 pub data Claim { clock: Kind, margin: Span }

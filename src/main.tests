@@ -559,6 +559,25 @@ test "a week's outage costs one night, and the next day is a whole one" with sce
   })
 }
 
+test "a budget is for a player whose game isn't over, and costs them nothing" with scenarios {
+  with_server(() => {
+    class = start_game(sign_up("hana"), `{"title":"a","nights":1}`)
+    (ann, bo) = (class.new_player("ann"), sign_up("bo"))
+    (path, island) = ("{class.path}/budget", ann.get("{class.path}/island"))
+    expect ann.get(path).json_at("clocks.1.bias") == `{"least":-800,"most":800}`
+    expect ann.get("{class.path}/island").body == island.body
+
+    for is_over in [false, true] {
+      if is_over { _ = class.end_day(1) }
+      refused = class.host.get(path)
+      expect refused.status() == 403 and refused.text_at("error") == "is_host"
+      expect bo.get(path).status() == 404 and anonymous().get(path).status() == 401
+    }
+
+    expect ann.get(path).status() == 409 and ann.get(path).text_at("error") == "game_over"
+  })
+}
+
 const anns_quartz = `{"island":"ann","clock":"quartz","rate":-4000}`
 
 test "a spoil starts after tonight's scores, and is named in tomorrow's" with scenarios {

@@ -4,6 +4,7 @@ import json { Json }
 import server/http { Created, Reply, Request, Response, SignedIn }
 import server/verbs { Verbs }
 import ./access { Seat }
+import ./budget { Budget }
 import ./clocks { Correction, Kind, Trim }
 import ./island_view { IslandView, describe }
 import ./islands { Claim, Island }
@@ -13,6 +14,7 @@ import ./state { database, State }
 pub fn add_routes(edit router: http.Router<Text>) {
   router.write("POST /islands", join_game)
   router.read("GET /games/:id/island", show_island)
+  router.read("GET /games/:id/budget", show_budget)
   router.write("POST /games/:id/readings", ask_for_reading)
   router.write("PATCH /games/:id/clocks/:kind", adjust_clock)
   router.write("PUT /games/:id/claim", make_claim)
@@ -44,6 +46,16 @@ fn show_island(caller: SignedIn<Text>, request: Request, id: Str) -> IslandView 
 // secrecy.stet has a proof about this reply, so keep its logic out of the handler.
 pub fn own_island(state: State, member: Str, id: Str) -> IslandView {
   describe(id, access.seat(state, member, id))
+}
+
+fn show_budget(caller: SignedIn<Text>, request: Request, id: Str) -> Budget {
+  database.read(request, state => own_budget(state, caller.id, id))
+}
+
+pub fn own_budget(state: State, member: Str, id: Str) -> Budget {
+  seat = access.seat(state, member, id)
+  access.check_not_over(seat.game)
+  budget.describe(seat)
 }
 
 data Asking is Json { from: islands.Name }

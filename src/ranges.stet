@@ -27,6 +27,13 @@ pub fn around(middle: Tick, margin: Span) -> Range {
   Range { earliest: middle - margin, latest: middle + margin }
 }
 
+// What's known of a number that isn't a time, such as a rate. Both ends are included.
+pub data Bounds { least: Int, most: Int } where least <= most
+pub Bounds is Json
+
+// It's rounded down.
+pub fn Bounds.middle(self) -> Int { (@least + @most).floor_div(2) }
+
 // What a reply says about the time at which it arrives. It may have been written at any point in
 // the round trip, since nobody knows how that was split between the way out and the way back.
 pub fn on_arrival(said: Range, round_trip: Span) -> Range {
