@@ -1,5 +1,6 @@
 // These run real islands, with luck that's chosen to give the ticket's numbers.
-import ./islands { Island }
+import ./clocks { Fault }
+import ./islands { Island, evening }
 
 // Each `jitter` in the game has a bound of its own. It draws what's set for that, or else 0.
 shared type Luck { by_bound: Map<Int, Int> = Map() }
@@ -41,4 +42,62 @@ test "the suggested trim cancels the weather, and stays the same once it's taken
   expect quartz(island).rate == bounds(-1_160, 1_040) and quartz(island).suggested_trim == 60
   island.adjust(:quartz, -800, 60)
   expect quartz(island).rate == bounds(-1_100, 1_100) and quartz(island).suggested_trim == 60
+}
+
+// Scores a day whose true time is `sunset`, and lets a night of `length` pass, in which the quartz
+// has this fault. Returns the `rate` and `error` that are reported for the quartz.
+fn Island.next_day(
+  edit self,
+  sunset: Int,
+  length: Int,
+  forecast: Int,
+  fault: Fault = 0,
+) -> (Int, Int) {
+  reported = @pass_evening(sunset + evening).clocks[1]
+  set_luck(4, forecast - @forecast)
+  @pass_night(sunset + evening, length, (:quartz, fault))
+  (reported.rate, reported.error)
+}
+
+// The quartz shows 86,401,000, and the true time is 86,397,714. It has been spoiled by 3000.
+fn second_day() -> Island {
+  var island = new_island(forecast: 23, quartz_bias: 660)
+  island.adjust(:quartz, -800, 60)
+  expect island.next_day(sunset: 240, length: 75_597_474, forecast: 21, fault: 3_000) == (660, 42)
+  expect island.clock(:quartz).face == 86_401_000
+  island
+}
+
+test "a night narrows each clock's bias, whichever was claimed" {
+  island = second_day()
+  expect quartz(island).bias == bounds(360, 800) and quartz(island).rate == bounds(108, 1_148)
+  expect quartz(island).suggested_trim == -568
+  expect island.clock(:pendulum).bias_bounds() == bounds(-280, 280)
+  expect island.clock(:chronometer).bias_bounds() == bounds(-230, 230)
+}
+
+test "a spoil that's reported isn't taken for bias" {
+  var island = second_day()
+  island.adjust(:quartz, -602, -568)
+  set_luck(Kind.quartz.wander, -180)
+  expect island.next_day(sunset: 86_397_714, length: 75_600_000, forecast: 21).0 == 2_900
+  expect quartz(island).bias == bounds(360, 780)
+}
+
+test "the middle of a rate is rounded down, on either side of zero" {
+  (bias, rate, trim) = each((661, bounds(69, 1_108), -588), (-661, bounds(-1_092, -53), 573))
+  var island = new_island(forecast: 20, quartz_bias: bias)
+  _ = island.next_day(sunset: 1_000, length: 75_600_000, forecast: 20)
+  expect quartz(island).rate == rate and quartz(island).suggested_trim == trim
+}
+
+test "the two most extreme evenings leave just the real bias" {
+  var island = new_island(forecast: 20, quartz_bias: 123)
+  for night, sign in [1, -1] {
+    set_luck(Kind.quartz.wander, sign * 240)
+    set_luck(clocks.forecast_error, sign * -3)
+    _ = island.next_day(sunset: night * 86_400_000, length: 75_600_000, forecast: 20)
+  }
+
+  expect quartz(island).bias == bounds(123, 123)
 }

@@ -44,6 +44,9 @@ pub type Timepiece {
   pub readonly trim: Trim = 0,              // what its keeper adds to its rate
   bias: Flaw,
   fault: Fault = 0,  // what the host adds to its rate
+
+  // The biases that fit each night's report so far, or none if it has learned from no night.
+  pub readonly learned_bias: Bounds? = none,
 }
   claim every method { @face >= old @face }
 
@@ -111,7 +114,20 @@ fn Timepiece.known_part(self, temperature: Temperature) -> Int {
 }
 
 // What its keeper knows of its bias.
-pub fn Timepiece.bias_bounds(self) -> Bounds { Bounds { least: -@kind.bias, most: @kind.bias } }
+pub fn Timepiece.bias_bounds(self) -> Bounds {
+  @learned_bias else Bounds { least: -@kind.bias, most: @kind.bias }
+}
+
+// Keeps just the biases that fit the `rate` that it ran at this evening. The night's report gives
+// both that and its fault.
+pub fn Timepiece.learn_bias(edit self, rate: Int, forecast: Temperature) {
+  (was, slack) = (@bias_bounds(), @kind.slack())
+  unexplained = rate - @known_part(forecast) - @fault
+  @learned_bias = Bounds {
+    least: max(was.least, unexplained - slack),
+    most: min(was.most, unexplained + slack),
+  }
+}
 
 // The rates that it may run at under this forecast, unless it's spoiled.
 pub fn Timepiece.rate_bounds(self, forecast: Temperature) -> Bounds {

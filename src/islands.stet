@@ -212,6 +212,7 @@ pub fn Island.pass_evening(edit self, true_time: Tick) -> Outcome {
     }
 
     rate = clock.run(evening, temperature)
+    clock.learn_bias(rate, @forecast)
     ran.push(ClockOutcome {
       kind: clock.kind,
       error: clock.face - true_time,

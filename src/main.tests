@@ -817,8 +817,16 @@ test "a game that was saved before there were budgets carries on" with scenarios
     expect ann.get("{path}/island").body == old_island
     expect ann.get("{path}/nights/3").body == old_night
 
+    // Only the nights that fall from now on teach the budget anything.
+    fourth = ann.get("{path}/budget")
     expect hana.post("{path}/nights", `{"day":4}`).status() == 201
     expect ann.get("{path}/island").int_at("day") == 5
+    fifth = ann.get("{path}/budget")
+    for at, bound in [2_000, 800, 1_500] {
+      whole = json.encode(ranges.Bounds { least: -bound, most: bound })
+      expect fourth.json_at("clocks.{at}.bias") == whole
+      expect fifth.json_at("clocks.{at}.bias") != whole
+    }
   })
 }
 
