@@ -16,6 +16,8 @@ fn set_luck(bound: Int, drawn: Int) { Random.by_bound[bound] = drawn }
 
 fn bounds(least: Int, most: Int) -> Bounds { Bounds { least, most } }
 
+fn range(earliest: Int, latest: Int) -> Range { Range { earliest, latest } }
+
 // An island on its first day, whose clocks all show 1000.
 fn new_island(forecast: Int, quartz_bias: Int = 0) -> Island {
   set_luck(8, forecast - 20)
@@ -23,11 +25,13 @@ fn new_island(forecast: Int, quartz_bias: Int = 0) -> Island {
   Island.for_player("ann", 1_000)
 }
 
-fn quartz(island: Island) -> ClockBudget { describe_clock(island.clock(:quartz), island.forecast) }
+fn quartz(island: Island, majority: Range? = none) -> ClockBudget {
+  describe_clock(island.clock(:quartz), island.forecast, majority)
+}
 
 test "on a first day, the budget is the guide's table" {
   island = new_island(forecast: 20)
-  shown = island.clocks.map(clock => describe_clock(clock, island.forecast))
+  shown = island.clocks.map(clock => describe_clock(clock, island.forecast, none))
   expect shown.map(clock => (clock.kind, clock.bias, clock.rate)) == [
     (Kind.pendulum, bounds(-2_000, 2_000), bounds(-2_280, 2_280)),
     (Kind.quartz, bounds(-800, 800), bounds(-1_100, 1_100)),
@@ -35,6 +39,7 @@ test "on a first day, the budget is the guide's table" {
   ]
 
   expect shown.all(clock => clock.suggested_trim == 0)
+  expect shown.all(clock => clock.error is none and clock.safe_margin is none)
 }
 
 test "the suggested trim cancels the weather, and stays the same once it's taken" {
@@ -42,6 +47,31 @@ test "the suggested trim cancels the weather, and stays the same once it's taken
   expect quartz(island).rate == bounds(-1_160, 1_040) and quartz(island).suggested_trim == 60
   island.adjust(:quartz, -800, 60)
   expect quartz(island).rate == bounds(-1_100, 1_100) and quartz(island).suggested_trim == 60
+}
+
+test "the error follows a correction and a trim at once" {
+  var island = new_island(forecast: 23)
+  majority = range(100, 300)
+  expect quartz(island, majority).error == bounds(555, 1_030)
+  expect quartz(island, majority).safe_margin == 1_030
+  island.adjust(:quartz, -800, 60)
+  expect quartz(island, majority).error == bounds(-237, 237)
+  expect quartz(island, majority).safe_margin == 237
+}
+
+test "the error counts only the part of a correction that will be in by nightfall" {
+  var island = new_island(forecast: 20)
+  island.adjust(:quartz, 20_000, none)
+  shown = quartz(island, range(20_900, 21_100))
+  expect shown.error == bounds(-14_837, -14_363) and shown.safe_margin == 14_837
+}
+
+test "no margin is safe if it's more than a claim may have" {
+  (island, sign) = (new_island(forecast: 20), each(-1, 1))
+  furthest = 1_000 + sign * (86_400_000 - 137)
+  expect quartz(island, range(furthest, furthest)).safe_margin == 86_400_000
+  beyond = quartz(island, range(furthest + sign, furthest + sign))
+  expect beyond.error is not none and beyond.safe_margin is none
 }
 
 // Scores a day whose true time is `sunset`, and lets a night of `length` pass, in which the quartz

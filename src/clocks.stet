@@ -95,11 +95,19 @@ pub fn Timepiece.run(edit self, elapsed: Span, temperature: Temperature) -> Int 
   claim min(old @correction, 0) <= @correction <= max(old @correction, 0)
 
   rate = @steady_rate(temperature) + jitter(@kind.wander)
-  most = elapsed / slew_period
-  fed_in = Int(@correction).clamp(-most, most)
-  @face += elapsed + rate * elapsed / ticks_per_day + fed_in
+  fed_in = @correction_due(elapsed)
+  @face += elapsed + drift(rate, elapsed) + fed_in
   @correction -= fed_in
   rate
+}
+
+// The ticks that a clock gains at this rate, without the fraction.
+pub fn drift(rate: Int, elapsed: Span) -> Int { rate * elapsed / ticks_per_day }
+
+// The part of its correction that will be in once `elapsed` true ticks have passed.
+pub fn Timepiece.correction_due(self, elapsed: Span) -> Int {
+  most = elapsed / slew_period
+  Int(@correction).clamp(-most, most)
 }
 
 fn Timepiece.steady_rate(self, temperature: Temperature) -> Int {

@@ -21,7 +21,7 @@ data ClockView {
 ClockView is Json { writes_null = true }
 
 // `outvoted` is the islands whose range has nothing in common with `best`.
-data AgreementView {
+pub data AgreementView {
   asked: Int,
   votes: Int,
   best: Range,

@@ -55,7 +55,7 @@ fn show_budget(caller: SignedIn<Text>, request: Request, id: Str) -> Budget {
 pub fn own_budget(state: State, member: Str, id: Str) -> Budget {
   seat = access.seat(state, member, id)
   access.check_not_over(seat.game)
-  budget.describe(seat)
+  budget.describe(id, seat)
 }
 
 data Asking is Json { from: islands.Name }
