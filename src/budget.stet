@@ -12,6 +12,8 @@ data ClockBudget {
   bias: Bounds,
   rate: Bounds,
   suggested_trim: Int,
+  holdover: Range?,
+  is_suspect: Bool,
   error: Bounds?,
   safe_margin: Span?,
 }
@@ -28,12 +30,16 @@ pub fn describe(id: Str, seat: Seat) -> Budget {
 
 fn describe_clock(clock: Timepiece, forecast: Temperature, majority: Range?) -> ClockBudget {
   rate = clock.rate_bounds(forecast)
-  error = majority.map(sunset => error_at_nightfall(clock, rate, sunset))
+  is_suspect = clock.holdover is some(own) and majority is some(heard) and not own.overlaps(heard)
+  trusted = if is_suspect { none } else { majority else clock.holdover }
+  error = trusted.map(sunset => error_at_nightfall(clock, rate, sunset))
   ClockBudget {
     kind: clock.kind,
     bias: clock.bias_bounds(),
     rate,
     suggested_trim: clock.trim - rate.middle(),
+    holdover: clock.holdover,
+    is_suspect,
     error,
     safe_margin: if error is some(ends) { margin_for(ends) } else { none },
   }

@@ -39,6 +39,7 @@ test "on a first day, the budget is the guide's table" {
   ]
 
   expect shown.all(clock => clock.suggested_trim == 0)
+  expect shown.all(clock => clock.holdover is none and not clock.is_suspect)
   expect shown.all(clock => clock.error is none and clock.safe_margin is none)
 }
 
@@ -130,4 +131,50 @@ test "the two most extreme evenings leave just the real bias" {
   }
 
   expect quartz(island).bias == bounds(123, 123)
+}
+
+test "with no majority, the error comes from the holdover, which no adjustment moves" {
+  var island = second_day()
+  expect quartz(island).holdover == range(86_399_930, 86_400_866)
+  expect quartz(island).error == bounds(147, 1_213) and quartz(island).safe_margin == 1_213
+
+  island.adjust(:quartz, -602, -568)
+  expect quartz(island).holdover == range(86_399_930, 86_400_866)
+  expect quartz(island).rate == bounds(-520, 520)
+  expect quartz(island).error == bounds(-533, 533) and quartz(island).safe_margin == 533
+}
+
+test "a clock is suspect just when its holdover and the majority share no tick" {
+  var island = second_day()
+  island.adjust(:quartz, -602, -568)
+  touching = quartz(island, range(86_400_866, 86_401_050))
+  expect not touching.is_suspect
+  expect touching.error == bounds(-717, -403) and touching.safe_margin == 717
+  expect not quartz(island, range(86_399_000, 86_399_930)).is_suspect
+
+  apart = quartz(island, each(range(86_400_867, 86_401_050), range(86_399_000, 86_399_929)))
+  expect apart.is_suspect and apart.error is none and apart.safe_margin is none
+}
+
+test "the holdover allows for a correction that was fed in overnight" {
+  var island = new_island(forecast: 20, quartz_bias: -400)
+  island.adjust(:quartz, 20_000, none)
+  expect island.next_day(sunset: 21_000, length: 75_599_392, forecast: 20) == (-400, -14_650)
+  expect island.clock(:quartz).face == 86_420_000 and island.clock(:quartz).correction == 0
+  expect quartz(island).bias == bounds(-700, -100)
+  expect quartz(island).holdover == range(86_419_864, 86_420_938)
+  expect quartz(island).safe_margin == 1_062
+}
+
+test "the fastest and slowest clocks reach the holdover's ends, on the longest or shortest night" {
+  (sign, trim) = (each(-1, 1), each(-43_200, 43_200))
+  var island = new_island(forecast: 20, quartz_bias: sign * 800)
+  island.adjust(:quartz, each(-86_400_000, 86_400_000), trim)
+  set_luck(Kind.quartz.wander, sign * 240)
+  set_luck(clocks.forecast_error, sign * -3)
+  length = if sign * trim > 0 { 77_400_000 } else { 73_800_000 }
+  _ = island.next_day(sunset: 0, length, forecast: 20)
+
+  holdover = quartz(island).holdover else panic("a night has fallen")
+  expect evening + length == if sign > 0 { holdover.earliest } else { holdover.latest }
 }

@@ -3,7 +3,7 @@
 // A rate is the number of ticks that a clock gains in a day, and is negative if it loses them.
 import json { Json }
 import server/store
-import ./ranges { Bounds, Span, Tick, ticks_per_day }
+import ./ranges { Bounds, Range, Span, Tick, ticks_per_day }
 
 // `per_degree` is added to the rate for each degree above `mild`, and `per_day` for each day of
 // age. The rest are bounds, either way, on what's left to chance: the `bias` that a clock is made
@@ -47,6 +47,10 @@ pub type Timepiece {
 
   // The biases that fit each night's report so far, or none if it has learned from no night.
   pub readonly learned_bias: Bounds? = none,
+
+  // What it alone says of the true time at today's sunset. It's worked out as the night ends, since
+  // the day's adjustments replace the trim and the correction that it needs.
+  pub readonly holdover: Range? = none,
 }
   claim every method { @face >= old @face }
 
@@ -136,6 +140,8 @@ pub fn Timepiece.learn_bias(edit self, rate: Int, forecast: Temperature) {
     most: min(was.most, unexplained + slack),
   }
 }
+
+pub fn Timepiece.keep_holdover(edit self, holdover: Range) { @holdover = holdover }
 
 // The rates that it may run at under this forecast, unless it's spoiled.
 pub fn Timepiece.rate_bounds(self, forecast: Temperature) -> Bounds {

@@ -2,7 +2,9 @@
 import json { Json }
 import server/store
 import ./clocks { Fault, Kind, jitter }
-import ./islands { Island, Lighthouse, Name, Outcome, evening, had_night }
+import ./islands {
+  Island, Lighthouse, Name, Outcome, evening, had_night, night_spread, usual_night,
+}
 import ./ranges { Tick, ticks_per_day }
 
 pub const max_nights = 365
@@ -90,9 +92,6 @@ fn Game.fault_for(self, name: Str) -> (Kind, Fault)? {
   if spoil.island == name { (spoil.clock, spoil.rate) } else { none }
 }
 
-// A night's length is secret to within this, so that only a clock can carry the time through it.
-const night_spread = ticks_per_day / 48
-
 // The true time when tonight falls, three hours after sunset. Only a claim can ask for it.
 pub spec fn Game.nightfall(self) -> Int { @true_time + 10_800_000 }
 
@@ -110,7 +109,7 @@ pub fn Game.end_day(edit self, edit islands: Map<Text, Island>, now: Moment) -> 
 
   due = @ends_at else panic("a game that's over has no more days")
   nightfall = @true_time + evening
-  night = ticks_per_day - evening + jitter(night_spread)
+  night = usual_night + jitter(night_spread)
   var outcomes = Map<Text, Outcome>()
   for name, edit island in islands {
     outcomes[name] = island.pass_evening(nightfall)

@@ -2,7 +2,7 @@
 // it's a lighthouse.
 import json { Json }
 import server/store
-import ./clocks { Correction, Fault, Kind, Timepiece, Trim, forecast_error, jitter }
+import ./clocks { Correction, Fault, Kind, Timepiece, Trim, drift, forecast_error, jitter }
 import ./links { Distance, Harbor, Reading }
 import ./ranges { Range, Span, Tick, ticks_per_day }
 
@@ -138,6 +138,11 @@ pub fn Island.ask(edit self, name: Str, other: Island, allowance: Int) -> Readin
 // From sunset, when readings arrive, to nightfall, when claims are scored.
 pub const evening = ticks_per_day / 8
 
+// A night's length is secret to within `night_spread`, so that only a clock can carry the time
+// through it.
+pub const usual_night = ticks_per_day - evening
+pub const night_spread = ticks_per_day / 48
+
 // How a clock did. `error` is how far it was ahead at nightfall, and `rate` is how it ran that
 // evening.
 pub data ClockOutcome { kind: Kind, error: Int, rate: Int, fault: Fault }
@@ -240,6 +245,20 @@ pub fn Island.pass_night(edit self, nightfall: Tick, length: Span, spoiled: (Kin
   for edit clock in @clocks {
     if is_lighthouse { clock.adjust(nightfall - clock.face, 0) }
     clock.grow_older(if spoiled is some((kind, fault)) and kind == clock.kind { fault } else { 0 })
+    (error, fed_in) = (clock.face - nightfall, clock.correction_due(length))
     _ = clock.run(length, temperature)
+    clock.keep_holdover(holdover(clock, error, fed_in, @forecast))
+  }
+}
+
+// The true time at sunset, by a clock that was `error` ahead at nightfall and has just run through
+// the night. Its keeper isn't told the night's length or temperature, so this mustn't use them.
+fn holdover(clock: Timepiece, error: Int, fed_in: Int, forecast: Forecast) -> Range {
+  rate = clock.rate_bounds(forecast)
+  (shortest, longest) = (usual_night - night_spread, usual_night + night_spread)
+  but_for_drift = clock.face - error - fed_in
+  Range {
+    earliest: but_for_drift - max(drift(rate.most, shortest), drift(rate.most, longest)),
+    latest: but_for_drift - min(drift(rate.least, shortest), drift(rate.least, longest)),
   }
 }

@@ -578,6 +578,20 @@ test "a budget is for a player whose game isn't over, and costs them nothing" wi
   })
 }
 
+test "a budget is the same after a restart" with scenarios {
+  with_server(() => {
+    class = start_game(sign_up("hana"))
+    ann = class.new_player("ann")
+    _ = class.end_day(1)
+    _ = ann.patch("{class.path}/clocks/quartz", `{"correction":-602,"trim":-568}`)
+    shown = ann.get("{class.path}/budget")
+    expect shown.json_at("clocks.1.safe_margin") != "null"
+    kill()
+    start([])
+    expect ann.get("{class.path}/budget").body == shown.body
+  })
+}
+
 const anns_quartz = `{"island":"ann","clock":"quartz","rate":-4000}`
 
 test "a spoil starts after tonight's scores, and is named in tomorrow's" with scenarios {
@@ -767,6 +781,9 @@ test "a player whose clock is spoiled is sent these fields, and no others" with 
       == "game name day score forecast clocks kind face age correction trim suggested_correction "
         + "claim clock margin readings_left readings from round_trip said earliest latest range "
         + "agreement asked votes best places majority outvoted"
+    expect fields_of(ann.get("{class.path}/budget"))
+      == "clocks kind bias least most rate suggested_trim holdover earliest latest is_suspect "
+        + "error safe_margin"
     expect fields_of(ann.get(class.path))
       == "id invitation settings title nights allowance day_seconds nights_scored day day_ends_at "
         + "lighthouses standings place name score"
@@ -826,6 +843,8 @@ test "a game that was saved before there were budgets carries on" with scenarios
       whole = json.encode(ranges.Bounds { least: -bound, most: bound })
       expect fourth.json_at("clocks.{at}.bias") == whole
       expect fifth.json_at("clocks.{at}.bias") != whole
+      expect fourth.json_at("clocks.{at}.holdover") == "null"
+      expect fifth.json_at("clocks.{at}.holdover") != "null"
     }
   })
 }
