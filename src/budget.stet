@@ -7,7 +7,7 @@ import ./islands { evening }
 import ./ranges { Bounds, Range, Span }
 
 // `error` is how far ahead the clock may be at nightfall.
-data ClockBudget {
+pub data ClockBudget {
   kind: Kind,
   bias: Bounds,
   rate: Bounds,

@@ -1,5 +1,7 @@
 // These play whole games with no server, and can see the true time.
+import ./access { Seat }
 import ./agreement
+import ./budget { ClockBudget }
 import ./islands { Claim }
 import ./ranges { Range }
 
@@ -99,6 +101,70 @@ test "care beats caution, and caution beats boasting" {
   }
 
   expect careful > cautious > 0 > boastful
+}
+
+fn Sea.budget(self) -> List<ClockBudget> {
+  budget.describe("g", Seat { game: @game, name: "skye", island: @skye() }).clocks
+}
+
+// Claims by the clock with the least safe margin.
+fn Sea.claim_safely(edit self) {
+  safest = @budget()
+      .filter_map(clock => clock.safe_margin.map(margin => Claim { clock: clock.kind, margin }))
+      .min_by(one => one.margin)
+    else panic("no clock has a safe margin")
+  @skye().make_claim(safest)
+}
+
+// Takes each clock's trim, and then takes the middle of its error off its correction.
+fn Sea.follow_budget(edit self) {
+  for clock in @budget() { @skye().adjust(clock.kind, none, clock.suggested_trim) }
+  for clock in @budget() {
+    error = clock.error else continue
+    @skye().adjust(clock.kind, @skye().clock(clock.kind).correction - error.middle(), none)
+  }
+
+  @claim_safely()
+}
+
+test "a player who follows the budget never misses, and beats the flat margin of 300" {
+  var sea = Sea(max_nights)
+  while not sea.game.is_over() {
+    _ = sea.ask_lighthouses()
+    sea.follow_budget()
+    expect sea.end_day().points > 0
+  }
+
+  expect sea.skye().score > 250 * max_nights
+}
+
+test "a safe margin hits with no readings, however wildly the clocks are adjusted" {
+  var sea = Sea(max_nights)
+  _ = sea.end_day()
+  while not sea.game.is_over() {
+    for clock in sea.budget() {
+      sea.skye().adjust(clock.kind, jitter(60_000), jitter(43_200))
+    }
+
+    shown = sea.budget()
+    sea.claim_safely()
+    outcome = sea.end_day()
+    expect outcome.points > 0
+    for at, clock in outcome.clocks {
+      expect shown[at].safe_margin is some(margin) and clock.error.abs() <= margin
+    }
+  }
+}
+
+test "a large spoil makes just its clock suspect, for just that day" {
+  var sea = Sea(4)
+  _ = sea.end_day()
+  sea.game.order_spoil(Spoil { island: "skye", clock: :quartz, rate: each(-5_000, 5_000) })
+  for suspects in [[false, true, false], [false, false, false]] {
+    _ = sea.end_day()
+    _ = sea.ask_lighthouses()
+    expect sea.budget().map(clock => clock.is_suspect) == suspects
+  }
 }
 
 test "the wildest corrections never stop a clock, or overflow it" {

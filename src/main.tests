@@ -901,3 +901,155 @@ test "each route keeps games apart" with scenarios {
 test "no sequence of requests breaks a rule" (seed: request_search.Seed) with scenarios {
   request_search.run(with_server, seed, set_up_customer)
 }
+
+// What a player writes down about a clock, to work out its budget by hand. This is a model of the
+// ticket's words, so it uses none of the server's code. The first five are the guide's table.
+data Pencil {
+  kind: Text,
+  per_degree: Int,
+  per_day: Int,
+  wander: Int,
+  bias: (Int, Int),
+  holdover: (Int, Int)? = none,
+}
+
+fn new_pencils() -> List<Pencil> {
+  [
+    Pencil { kind: "pendulum", per_degree: -80, per_day: 2, wander: 40, bias: (-2_000, 2_000) },
+    Pencil { kind: "quartz", per_degree: -20, per_day: 8, wander: 240, bias: (-800, 800) },
+    Pencil { kind: "chronometer", per_degree: 10, per_day: 60, wander: 200, bias: (-1_500, 1_500) },
+  ]
+}
+
+fn Pencil.slack(self) -> Int { @wander + 3 * @per_degree.abs() }
+
+// `clock` is where it is in `island`, which is a reply to `GET /games/ID/island`.
+fn Pencil.known_part(self, island: Reply, clock: Str) -> Int {
+  @per_degree * (island.int_at("forecast") - 20)
+    + @per_day * island.int_at("{clock}.age")
+    + island.int_at("{clock}.trim")
+}
+
+fn Pencil.rate(self, island: Reply, clock: Str) -> (Int, Int) {
+  known = @known_part(island, clock)
+  (@bias.0 + known - @slack(), @bias.1 + known + @slack())
+}
+
+fn evenings_share(island: Reply, clock: Str) -> Int {
+  island.int_at("{clock}.correction").clamp(-5_400, 5_400)
+}
+
+// Reads the island as it was before a night, the night's report, and the island after it.
+fn Pencil.read_night(edit self, before: Reply, report: Reply, after: Reply, clock: Str) {
+  line = "islands.1.{clock}"
+  is_spoiled = report.json_at(line).contains("spoiled_by")
+  spoil = if is_spoiled { report.int_at("{line}.spoiled_by") } else { 0 }
+  rest = report.int_at("{line}.rate") - @known_part(before, clock) - spoil
+  @bias = (max(@bias.0, rest - @slack()), min(@bias.1, rest + @slack()))
+
+  fed_in = before.int_at("{clock}.correction")
+    - evenings_share(before, clock)
+    - after.int_at("{clock}.correction")
+  time = after.int_at("{clock}.face") - report.int_at("{line}.error") - fed_in
+  (least, most) = @rate(after, clock)
+  drifts = [least * 41 / 48, least * 43 / 48, most * 41 / 48, most * 43 / 48].sorted()
+  @holdover = (time - drifts[3], time - drifts[0])
+}
+
+fn ends_json(ends: (Int, Int)?, low: Str = "least", high: Str = "most") -> Text {
+  (from, to) = ends else return "null"
+  json.object().put(low, from).put(high, to).finish()
+}
+
+fn majority_in(island: Reply) -> (Int, Int)? {
+  if island.json_at("agreement") == "null" or island.json_at("agreement.majority") == "null" {
+    return none
+  }
+
+  (island.int_at("agreement.majority.earliest"), island.int_at("agreement.majority.latest"))
+}
+
+fn Pencil.check(self, budget: Reply, island: Reply, clock: Str) {
+  (rate, majority) = (@rate(island, clock), majority_in(island))
+  is_suspect =
+    @holdover is some(own) and majority is some(heard) and (own.1 < heard.0 or heard.1 < own.0)
+  set_to = island.int_at("{clock}.face") + evenings_share(island, clock)
+  sunset = if is_suspect { none } else { majority else @holdover }
+  error = sunset.map(time => (set_to + rate.0 / 8 - time.1, set_to + rate.1 / 8 - time.0))
+  margin = error.map(ends => max(ends.0.abs(), ends.1.abs()))
+
+  expect budget.text_at("{clock}.kind") == @kind
+  expect budget.json_at("{clock}.bias") == ends_json(@bias)
+  expect budget.json_at("{clock}.rate") == ends_json(rate)
+  expect budget.int_at("{clock}.suggested_trim")
+    == island.int_at("{clock}.trim") - (rate.0 + rate.1).floor_div(2)
+  expect budget.json_at("{clock}.holdover") == ends_json(@holdover, "earliest", "latest")
+  expect budget.json_at("{clock}.is_suspect") == "{is_suspect}"
+  expect budget.json_at("{clock}.error") == ends_json(error)
+  expect budget.json_at("{clock}.safe_margin")
+    == if margin is some(ticks) and ticks <= 86_400_000 { "{ticks}" } else { "null" }
+}
+
+type Source = gannet | petrel | bo
+type Own = pendulum | quartz | chronometer
+
+// `lie` is a correction to the clock that Bo answers by.
+type Move =
+  | ask(Source)
+  | adjust(Own, clocks.Correction, clocks.Trim)
+  | lie(clocks.Correction)
+  | spoil(Own, clocks.Fault)
+  | night
+
+// Ann makes these moves, or the others do, and after each one she checks her budget by hand.
+fn check_by_hand(class: Class, ann: TestClient, bo: TestClient, moves: [Move]) {
+  var pencils = new_pencils(), island = ann.get("{class.path}/island")
+  for move in moves {
+    done = match move {
+      :ask(source) => class.ask(ann, source.name)
+      :adjust(clock, correction, trim) => ann.patch(
+        "{class.path}/clocks/{clock.name}",
+        json.object().put("correction", correction).put("trim", trim).finish(),
+      )
+      :lie(ticks) =>
+        bo.patch("{class.path}/clocks/quartz", json.object().put("correction", ticks).finish())
+      :spoil(clock, rate) => class.host.put(
+        "{class.path}/spoil",
+        json.object().put("island", "ann").put("clock", clock.name).put("rate", rate).finish(),
+      )
+      :night => class.end_day(island.int_at("day"))
+    }
+
+    expect done.status() is 200 | 201
+    before = replace(edit island, ann.get("{class.path}/island"))
+    budget = ann.get("{class.path}/budget")
+    for at, edit pencil in pencils {
+      if move is :night { pencil.read_night(before, done, island, "clocks.{at}") }
+      pencil.check(budget, island, "clocks.{at}")
+    }
+  }
+}
+
+const roomy = `{"title":"a","nights":365,"allowance":50}`
+
+type Moves = List<Move> where it.size <= 16
+
+test "a player can work out their budget from what they're shown" (moves: Moves) with scenarios {
+  with_server(() => {
+    class = start_game(sign_up("hana"), roomy)
+    check_by_hand(class, class.new_player("ann"), class.new_player("bo"), moves)
+  })
+}
+
+test "so can one who joins on day 5, and meets a spoil, a liar and a huge correction"
+    with scenarios {
+  with_server(() => {
+    class = start_game(sign_up("hana"), roomy)
+    for today in 1..=4 { _ = class.end_day(today) }
+    (ann, bo) = (class.new_player("ann"), class.new_player("bo"))
+    first_day: List<Move> = [:spoil(:quartz, 5_000), :adjust(:pendulum, -900_000, 43_200), :night]
+    second_day: List<Move> = [:adjust(:pendulum, 7, 0), :ask(:gannet), :night]
+    third_day: List<Move> = [:lie(900_000), :ask(:bo), :ask(:gannet), :ask(:petrel), :night]
+    check_by_hand(class, ann, bo, first_day + second_day + third_day)
+  })
+}
