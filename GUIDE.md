@@ -6,7 +6,8 @@ more it earns, but only if it's true. People who run time servers make the same 
 
 A tick is a millisecond of island time, and a day is about 86,400,000 of them. While you play a day,
 the true time stands still at sunset, so take as long as you like. Night falls three island hours
-later, which is an eighth of a day. Nobody knows just how long the night will last.
+later, which is an eighth of a day. The night then lasts from 41/48 to 43/48 of a day, until the next
+sunset, and nobody knows just how long.
 
 ## A day
 
@@ -43,7 +44,7 @@ later, which is an eighth of a day. Nobody knows just how long the night will la
 | Points | 1000 | 667 | 500 | 200 | 100 | 10 | -500 |
 
 A hit earns 100,000 / (100 + 2 x margin), rounded up. On your first day, ask the three lighthouses,
-take the suggested correction for your quartz clock, and claim a margin of 300.
+and let your error budget choose the margin, as in the example below.
 
 ## Getting better
 
@@ -64,12 +65,63 @@ Each link is lopsided in its own way, and stays so. Asking again may find a calm
 asking elsewhere cancels that. Other players are much nearer than the lighthouses, so a careful
 neighbor is worth a reading, and a careless one is worth outvoting.
 
+## Your error budget
+
+A real time server adds up all that could be wrong with its clock. `GET /games/ID/budget` does that
+sum for each of yours, from this guide and what you've been shown. It's free, changes nothing, and
+follows each reading, correction and trim at once.
+
+A clock's *known part* on a day is what the table gives for its age and that day's `forecast`, plus
+its trim. Its *slack* is its wander plus three degrees' worth of weather, which is 300 for a quartz.
+Every range includes its ends, and a drift drops its fraction, toward zero.
+
+- `bias` starts at the table's bound, either way. Each night, for all three clocks, it keeps only the
+  values within the slack of the reported `rate`, less that evening's known part and any `spoiled_by`.
+- `rate` is `bias` plus today's known part, widened by the slack each way.
+- `suggested_trim` is the present trim, less the middle of `rate`, with the middle rounded down.
+- `holdover` is what the clock alone says of the true time at sunset. It's the face, less last night's
+  reported `error`, the correction that was fed in overnight, and a night's drift. That's at any `rate`,
+  with the trim that it had then, for a night of any length. It stays the same all day, and is null on
+  your first.
+- `is_suspect` is true if `holdover` and `majority` share no tick. Then either the clock is spoiled,
+  or your `majority` is wrong.
+- `error` is how far ahead the clock may be at nightfall. It's the face, plus the part of the correction
+  that will be in by then, plus an eighth of a day at any `rate`, less the true time at sunset. That's
+  anywhere in `majority`, or in `holdover` if you have no `majority`. It's null if you have neither,
+  or if the clock is suspect.
+- `safe_margin` is the larger end of `error`, ignoring signs. It's null if `error` is, or if it's over
+  86,400,000, which is the most that you can claim.
+
+Claim a clock's `safe_margin`, and don't adjust it again that day, and you'll hit, unless that clock is
+spoiled or your `majority` was wrong. It's only good for that night, so look again each day. You may
+still gamble on less.
+
+### An example
+
+It's your first day, and the forecast is 23. Your quartz shows 1000, and your readings give a `majority`
+of 100 to 300. Three degrees of heat make its known part -60, so its `rate` is -1160 to 1040, which is
+-145 to 130 ticks in an evening. That makes its `error` 555 to 1030, and its `safe_margin` 1030.
+
+1. **Take the trim.** Its `suggested_trim` is 60. With that set, `rate` is -1100 to 1100, and `error` is
+   563 to 1037.
+2. **Take the middle of `error` off the correction.** The middle is 800 and the correction was 0, so
+   set it to -800. Now `error` is -237 to 237, and `safe_margin` is 237.
+3. **Claim by the clock with the least `safe_margin`,** once you've done the same for the other two.
+   That's the quartz, and a margin of 237 earns 175.
+
+That night's report gives it a `rate` of 660. The trim had canceled the weather, so its `bias` is within
+300 of that, and is now 360 to 800. As `bias` narrows, so do your margins.
+
+Only 5,400 ticks of a correction are in by nightfall, and `error` counts no more. So if a clock is
+further off than that, use its `suggested_correction` in step 2, or you may overshoot.
+
 ## The host
 
 Each night the host may spoil one clock, even a lighthouse's, by adding up to 5,000 to its rate,
 either way. That starts after the night's scoring, and lasts until the next nightfall, whose report
 gives it as `spoiled_by`. If one of your clocks is much further off at sunset than you expected,
-claim by another.
+claim by another. The budget calls such a clock suspect, but only once you have a `majority`. And a
+small spoil can pass unnoticed, by leaving `holdover` close enough to touch it, and still make you miss.
 
 ## Requests
 

@@ -55,7 +55,9 @@ test "the error follows a correction and a trim at once" {
   majority = range(100, 300)
   expect quartz(island, majority).error == bounds(555, 1_030)
   expect quartz(island, majority).safe_margin == 1_030
-  island.adjust(:quartz, -800, 60)
+  island.adjust(:quartz, none, 60)
+  expect quartz(island, majority).error == bounds(563, 1_037)
+  island.adjust(:quartz, -800, none)
   expect quartz(island, majority).error == bounds(-237, 237)
   expect quartz(island, majority).safe_margin == 237
 }

@@ -7,6 +7,8 @@ import ./built_server { allowance, nights, player_count, sign_up, start, start_g
 
 data Agreement is Json { asked: Int, votes: Int }
 data Island is Json { readings_left: Int, agreement: Agreement? }
+data ClockBudget is Json { is_suspect: Bool, safe_margin: Int? }
+data Budget is Json { clocks: List<ClockBudget> }
 data Result is Json { name: Text, points: Int }
 data Report is Json { islands: List<Result> }
 data Standing is Json { name: Text, score: Int }
@@ -28,6 +30,14 @@ fn spend_allowance(player: web.Client, id: Str) {
   }
 }
 
+// Nothing is spoiled and nobody lies, so every clock should have one.
+fn check_safe_margins(player: web.Client, id: Str) {
+  clocks = player.get_json<Budget>("/games/{id}/budget").clocks
+  if clocks.count(clock => clock.safe_margin is not none and not clock.is_suspect) != 3 {
+    panic("a clock has no safe margin")
+  }
+}
+
 fn main() {
   var server = start()
   host = sign_up("hana")
@@ -36,6 +46,7 @@ fn main() {
   spend_allowance(players[0], id)
   var totals = Map<Text, Int>()
   for day in 1..=nights {
+    check_safe_margins(players[0], id)
     report = host.post_json<Report>("/games/{id}/nights", json.object().put("day", day).finish())
     for result in report.islands { totals.get_or_insert(result.name, 0) += result.points }
   }
