@@ -3,6 +3,7 @@
 // A rate is the number of ticks that a clock gains in a day, and is negative if it loses them.
 import json { Json }
 import server/store
+import ./by_hand
 import ./ranges { Bounds, Range, Span, Tick, ticks_per_day }
 
 // `per_degree` is added to the rate for each degree above `mild`, and `per_day` for each day of
@@ -54,6 +55,10 @@ pub type Timepiece {
 }
   claim every method { @face >= old @face }
 
+  // What its keeper knows of its bias is true.
+  claim -@kind.bias <= @bias <= @kind.bias
+  claim if @learned_bias is some(learned) { learned.least <= @bias <= learned.most }
+
 pub Timepiece is store.Row
 
 // Returns a number from -bound to bound.
@@ -88,6 +93,12 @@ pub fn Timepiece.grow_older(edit self, fault: Fault) {
 // This is a secret until the night is scored, so package.stet limits who may ask.
 pub fn Timepiece.secret_fault(self) -> Fault { @fault }
 
+// Whether the weather and its wander could give it this rate, under this forecast.
+pub spec fn Timepiece.may_run_at(self, rate: Int, forecast: Int) -> Bool {
+  by_chance = rate - @bias - @fault - by_hand.known_part(self, forecast)
+  -by_hand.slack(@kind) <= by_chance <= by_hand.slack(@kind)
+}
+
 // Lets `elapsed` true ticks pass, and returns the rate that it ran at, apart from its correction.
 pub fn Timepiece.run(edit self, elapsed: Span, temperature: Temperature) -> Int {
   // Whatever the correction, trim and fault, it keeps within 1% of the true pace.
@@ -97,6 +108,11 @@ pub fn Timepiece.run(edit self, elapsed: Span, temperature: Temperature) -> Int 
   claim @face + @correction
     == old @face + old @correction + elapsed + result * elapsed / ticks_per_day
   claim min(old @correction, 0) <= @correction <= max(old @correction, 0)
+
+  // Its rate is within the slack of any forecast that was good enough.
+  claim every forecast: Int {
+    if forecast - 3 <= temperature <= forecast + 3 { @may_run_at(result, forecast) }
+  }
 
   rate = @steady_rate(temperature) + jitter(@kind.wander)
   fed_in = @correction_due(elapsed)
@@ -133,6 +149,8 @@ pub fn Timepiece.bias_bounds(self) -> Bounds {
 // Keeps just the biases that fit the `rate` that it ran at this evening. The night's report gives
 // both that and its fault.
 pub fn Timepiece.learn_bias(edit self, rate: Int, forecast: Temperature) {
+  proved require @may_run_at(rate, forecast)
+
   (was, slack) = (@bias_bounds(), @kind.slack())
   unexplained = rate - @known_part(forecast) - @fault
   @learned_bias = Bounds {

@@ -2,6 +2,7 @@
 // it's a lighthouse.
 import json { Json }
 import server/store
+import ./by_hand
 import ./clocks { Correction, Fault, Kind, Timepiece, Trim, drift, forecast_error, jitter }
 import ./links { Distance, Harbor, Reading }
 import ./ranges { Range, Span, Tick, ticks_per_day }
@@ -158,10 +159,11 @@ pub data Outcome {
 
 // Whether this is how `clock`, as it was at sunset, did by nightfall. A fault that begins tonight
 // has no part in it.
-spec fn ClockOutcome.is_of(self, clock: Timepiece, nightfall: Int) -> Bool {
+spec fn ClockOutcome.is_of(self, clock: Timepiece, forecast: Int, nightfall: Int) -> Bool {
   fed_in = max(-5_400, min(clock.correction, 5_400))
   @kind == clock.kind
     and @fault == clock.secret_fault()
+    and by_hand.least_rate(clock, forecast) <= @rate - @fault <= by_hand.most_rate(clock, forecast)
     and nightfall + @error == clock.face + 10_800_000 + @rate / 8 + fed_in
 }
 
@@ -171,7 +173,9 @@ pub spec fn Outcome.is_of(self, island: Island, nightfall: Int) -> Bool {
     and @claimed == island.claimed
     and @points == ranges.points(@range, @true_time)
     and @clocks.size == island.clocks.size
-    and (every at in 0..@clocks.size { @clocks[at].is_of(island.clocks[at], nightfall) })
+    and (every at in 0..@clocks.size {
+      @clocks[at].is_of(island.clocks[at], island.forecast, nightfall)
+    })
     and any clock in @clocks {
       clock.kind == @claimed.clock
         and @range.earliest == nightfall + clock.error - @claimed.margin
@@ -213,7 +217,8 @@ pub fn Island.pass_evening(edit self, true_time: Tick) -> Outcome {
   for at, edit clock in @clocks {
     invariant ran.size == at and @follows(old self)
     invariant every i in 0..at {
-      ran[i].is_of((old @clocks)[i], true_time) and ran[i].error == @clocks[i].face - true_time
+      ran[i].is_of((old @clocks)[i], @forecast, true_time)
+        and ran[i].error == @clocks[i].face - true_time
     }
 
     rate = clock.run(evening, temperature)
