@@ -92,6 +92,9 @@ fn Game.fault_for(self, name: Str) -> (Kind, Fault)? {
   if spoil.island == name { (spoil.clock, spoil.rate) } else { none }
 }
 
+// The true time today. Only a claim can ask for it.
+pub spec fn Game.sunset(self) -> Int { @true_time }
+
 // The true time when tonight falls, three hours after sunset. Only a claim can ask for it.
 pub spec fn Game.nightfall(self) -> Int { @true_time + 10_800_000 }
 
@@ -106,6 +109,8 @@ pub fn Game.end_day(edit self, edit islands: Map<Text, Island>, now: Moment) -> 
       not islands.has(name) and not result.has(name)
     }
   }
+
+  claim every _, island in islands { island.holdovers_hold(@sunset()) }
 
   due = @ends_at else panic("a game that's over has no more days")
   nightfall = @true_time + evening

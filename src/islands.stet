@@ -56,6 +56,8 @@ fn new_harbor(distance: Distance) -> Harbor {
 }
 
 pub fn Island.for_player(keeper: Str, true_time: Tick) -> Island {
+  claim result.is_new()
+
   kinds: List<Kind> = [:pendulum, :quartz, :chronometer]
   Island {
     keeper,
@@ -73,6 +75,27 @@ pub fn Island.for_lighthouse(lighthouse: Lighthouse, true_time: Tick) -> Island 
     clocks: [Timepiece(:maser, true_time)],
     claimed: lighthouse_claim,
     harbor: new_harbor(lighthouse.distance),
+  }
+}
+
+// Whether it has one clock of each of its kinds, and no night has taught them anything.
+pub spec fn Island.is_new(self) -> Bool {
+  @kinds_differ()
+    and every clock in @clocks { clock.learned_bias is none and clock.holdover is none }
+}
+
+pub spec fn Island.kinds_differ(self) -> Bool {
+  every j in 0..@clocks.size {
+    every i in 0..j { @clocks[i].kind != @clocks[j].kind }
+  }
+}
+
+// Whether each holdover has the true time `sunset` in it, unless its clock is spoiled.
+pub spec fn Island.holdovers_hold(self, sunset: Int) -> Bool {
+  every clock in @clocks {
+    if clock.secret_fault() == 0 and clock.holdover is some(range) {
+      range.earliest <= sunset <= range.latest
+    }
   }
 }
 
@@ -242,6 +265,7 @@ pub fn Island.pass_evening(edit self, true_time: Tick) -> Outcome {
 pub fn Island.pass_night(edit self, nightfall: Tick, length: Span, spoiled: (Kind, Fault)?) {
   claim @readings.is_empty() and @score == old @score and @claimed == old @claimed
   claim @follows(old self)
+  claim if 73_800_000 <= length <= 77_400_000 { @holdovers_hold(nightfall + length) }
 
   @readings.clear()
   @forecast = (@forecast + jitter(4)).clamp(coldest, hottest)

@@ -109,6 +109,12 @@ pub fn State.end_day(edit self, id: Str, now: Moment) -> Int {
     }
   }
 
+  claim @games.row(id) is some(next) and every name: Text {
+    if @islands.row((id, name)) is some(island) { island.holdovers_hold(next.sunset()) }
+  }
+
+  claim if (old self).clocks_are_sound() { @clocks_are_sound() }
+
   // Nothing else changes.
   claim @games.differs_only_at(old @games, id)
   claim every key: (Text, Text) {
@@ -325,6 +331,7 @@ pub State is saved_state.Stored {
       proved require if before.is_valid() { after.is_valid() }
       proved require if before.is_valid() { host_is_apart }
       proved require if before.is_valid() { within_allowance }
+      proved require if before.clocks_are_sound() { after.clocks_are_sound() }
       proved require every_island_is_scored(before, after)
       proved require true_time_stands_by_day(before, after)
     }
@@ -342,7 +349,19 @@ spec fn State.is_valid(self) -> Bool {
   }
 }
 
-pub proof fn a_new_state_is_valid() { claim State {}.is_valid() }
+// No island has two clocks of a kind, and an unspoiled clock's holdover has its game's true time in
+// it. That's so of data from before there were budgets too, which has no holdovers.
+pub spec fn State.clocks_are_sound(self) -> Bool {
+  every key: (Text, Text) {
+    if @islands.row(key) is some(island) {
+      @games.row(key.0) is some(game)
+        and island.kinds_differ()
+        and island.holdovers_hold(game.sunset())
+    }
+  }
+}
+
+pub proof fn a_new_state_is_valid() { claim State {}.is_valid() and State {}.clocks_are_sound() }
 
 // A night that falls on a game scores each of its islands, against that game's own true time.
 spec fn every_island_is_scored(before: State, after: State) -> Bool {
