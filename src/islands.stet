@@ -216,6 +216,17 @@ pub spec fn Island.follows(self, earlier: Island) -> Bool {
     }
 }
 
+// Whether its forecast and its clocks are as they were `earlier`, but for corrections and trims.
+pub spec fn Island.stands_since(self, earlier: Island) -> Bool {
+  @forecast == earlier.forecast
+    and @clocks.size == earlier.clocks.size
+    and every at in 0..@clocks.size {
+      (now, was) = (@clocks[at], earlier.clocks[at])
+      (now.kind, now.face, now.age, now.learned_bias, now.holdover, now.secret_fault())
+        == (was.kind, was.face, was.age, was.learned_bias, was.holdover, was.secret_fault())
+    }
+}
+
 // Whether a night that fell at `nightfall` turned `was` into `now`, and gave it this outcome.
 pub spec fn had_night(was: Island, now: Island?, outcome: Outcome?, nightfall: Int) -> Bool {
   now is some(island)

@@ -15,6 +15,7 @@ import ./hosting
 import ./hosting_key { HostingKey }
 import ./nights
 import ./playing
+import ./safe_margins
 import ./secrecy
 import ./state { database }
 import ./watching

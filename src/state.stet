@@ -334,6 +334,7 @@ pub State is saved_state.Stored {
       proved require if before.clocks_are_sound() { after.clocks_are_sound() }
       proved require every_island_is_scored(before, after)
       proved require true_time_stands_by_day(before, after)
+      proved require clocks_stand_by_day(before, after)
     }
   }
 }
@@ -385,6 +386,16 @@ spec fn true_time_stands_by_day(before: State, after: State) -> Bool {
   every id: Text {
     if before.games.row(id) is some(was) and after.games.row(id) is some(now) {
       now.nights_scored != was.nights_scored or now.nightfall() == was.nightfall()
+    }
+  }
+}
+
+// So a budget that was shown by day is about the clocks that are scored that night.
+spec fn clocks_stand_by_day(before: State, after: State) -> Bool {
+  every key: (Text, Text) {
+    if before.islands.row(key) is some(was) and after.islands.row(key) is some(now) {
+      after.games.row(key.0)?.nights_scored != before.games.row(key.0)?.nights_scored
+        or now.stands_since(was)
     }
   }
 }
