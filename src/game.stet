@@ -117,8 +117,10 @@ pub fn Game.end_day(edit self, edit islands: Map<Text, Island>, now: Moment) -> 
   night = usual_night + jitter(night_spread)
   var outcomes = Map<Text, Outcome>()
   for name, edit island in islands {
+    spec was = island
     outcomes[name] = island.pass_evening(nightfall)
     island.pass_night(nightfall, night, @fault_for(name))
+    prove had_night(was, island, outcomes.get(name), nightfall)
   }
 
   @true_time = nightfall + night

@@ -92,6 +92,8 @@ pub spec fn Island.kinds_differ(self) -> Bool {
 
 // Whether each holdover has the true time `sunset` in it, unless its clock is spoiled.
 pub spec fn Island.holdovers_hold(self, sunset: Int) -> Bool {
+  opaque
+
   every clock in @clocks {
     if clock.secret_fault() == 0 and clock.holdover is some(range) {
       range.earliest <= sunset <= range.latest
@@ -227,14 +229,42 @@ pub spec fn Island.stands_since(self, earlier: Island) -> Bool {
     }
 }
 
+// Whether all that a night has taught its clocks follows from how they looked before and after it,
+// and from its report.
+spec fn Island.learned_openly(self, was: Island, outcome: Outcome) -> Bool {
+  opaque
+
+  @clocks.size == was.clocks.size == outcome.clocks.size and every at in 0..@clocks.size {
+    (now, earlier, report) = (@clocks[at], was.clocks[at], outcome.clocks[at])
+    by_hand.has_learned(now, earlier, report, was.forecast)
+      and now.trim == earlier.trim
+      and by_hand.has_held_over(now, report.error, by_hand.correction_left(earlier), @forecast)
+  }
+}
+
 // Whether a night that fell at `nightfall` turned `was` into `now`, and gave it this outcome.
 pub spec fn had_night(was: Island, now: Island?, outcome: Outcome?, nightfall: Int) -> Bool {
   now is some(island)
     and outcome is some(scored)
     and scored.is_of(was, nightfall)
     and island.follows(was)
+    and (was.keeper is none or island.learned_openly(was, scored))
     and island.score == was.score + scored.points
     and island.readings.is_empty()
+}
+
+// Whether `now` is what the evening in this report has made of the clock `was`.
+spec fn is_at_nightfall(
+  now: Timepiece,
+  was: Timepiece,
+  report: ClockOutcome,
+  forecast: Int,
+  nightfall: Int,
+) -> Bool {
+  now.face == nightfall + report.error
+    and now.correction == by_hand.correction_left(was)
+    and now.trim == was.trim
+    and by_hand.has_learned(now, was, report, forecast)
 }
 
 // Runs the clocks until nightfall, which is at `true_time`, and scores the claim.
@@ -245,6 +275,9 @@ pub fn Island.pass_evening(edit self, true_time: Tick) -> Outcome {
   claim result.points == ranges.points(result.range, true_time)
   claim @score == old @score + result.points
   claim result.is_of(old self, true_time) and @follows(old self)
+  claim every at in 0..@clocks.size {
+    is_at_nightfall(@clocks[at], (old @clocks)[at], result.clocks[at], @forecast, true_time)
+  }
 
   temperature = @forecast + jitter(forecast_error)
   var ran = List<ClockOutcome>()
@@ -252,7 +285,7 @@ pub fn Island.pass_evening(edit self, true_time: Tick) -> Outcome {
     invariant ran.size == at and @follows(old self)
     invariant every i in 0..at {
       ran[i].is_of((old @clocks)[i], @forecast, true_time)
-        and ran[i].error == @clocks[i].face - true_time
+        and is_at_nightfall(@clocks[i], (old @clocks)[i], ran[i], @forecast, true_time)
     }
 
     rate = clock.run(evening, temperature)
@@ -277,6 +310,12 @@ pub fn Island.pass_night(edit self, nightfall: Tick, length: Span, spoiled: (Kin
   claim @readings.is_empty() and @score == old @score and @claimed == old @claimed
   claim @follows(old self)
   claim if 73_800_000 <= length <= 77_400_000 { @holdovers_hold(nightfall + length) }
+  claim @keeper is none or every at in 0..@clocks.size {
+    (now, was) = (@clocks[at], (old @clocks)[at])
+    now.learned_bias == was.learned_bias
+      and now.trim == was.trim
+      and by_hand.has_held_over(now, was.face - nightfall, was.correction, @forecast)
+  }
 
   @readings.clear()
   @forecast = (@forecast + jitter(4)).clamp(coldest, hottest)

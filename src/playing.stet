@@ -52,6 +52,7 @@ fn show_budget(caller: SignedIn<Text>, request: Request, id: Str) -> Budget {
   database.read(request, state => own_budget(state, caller.id, id))
 }
 
+// secrecy.stet has a proof about this reply, so keep its logic out of the handler.
 pub fn own_budget(state: State, member: Str, id: Str) -> Budget {
   seat = access.seat(state, member, id)
   access.check_not_over(seat.game)

@@ -3,6 +3,7 @@
 // It lists what may be known and not what's hidden, so a field that's added to a row is a secret
 // until it's listed here.
 import error
+import ./budget { Budget }
 import ./clocks { Timepiece }
 import ./game { Game }
 import ./hosting { Plan }
@@ -19,9 +20,11 @@ fn games_look_alike(a: Game, b: Game) -> Bool {
     == (b.host, b.invitation, b.settings, b.nights_scored, b.ends_at)
 }
 
-// This leaves out a clock's bias, and the fault that a spoil gave it.
+// This leaves out a clock's bias, and the fault that a spoil gave it. `State.rules` proves that
+// no secret is ever put in what it has learned, or in its holdover.
 fn clocks_look_alike(a: Timepiece, b: Timepiece) -> Bool {
   (a.kind, a.face, a.age, a.correction, a.trim) == (b.kind, b.face, b.age, b.correction, b.trim)
+    and (a.learned_bias, a.holdover) == (b.learned_bias, b.holdover)
 }
 
 // This leaves out the current around an island.
@@ -39,11 +42,17 @@ fn answer<T>(reply: fn() -> T fails error.Error) -> Answer<T> {
   :sent(reply() catch refusal { return :refused(refusal) })
 }
 
-data Seen { island: Answer<IslandView>, report: Answer<Report>, plan: Answer<Plan> }
+data Seen {
+  island: Answer<IslandView>,
+  budget: Answer<Budget>,
+  report: Answer<Report>,
+  plan: Answer<Plan>,
+}
 
 fn seen_by(state: State, member: Str, id: Str, night: Int) -> Seen {
   Seen {
     island: answer(() => playing.own_island(state, member, id)),
+    budget: answer(() => playing.own_budget(state, member, id)),
     report: answer(() => nights.night_report(state, member, id, night)),
     plan: answer(() => hosting.plan(state, member, id)),
   }

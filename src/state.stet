@@ -109,10 +109,6 @@ pub fn State.end_day(edit self, id: Str, now: Moment) -> Int {
     }
   }
 
-  claim @games.row(id) is some(next) and every name: Text {
-    if @islands.row((id, name)) is some(island) { island.holdovers_hold(next.sunset()) }
-  }
-
   claim if (old self).clocks_are_sound() { @clocks_are_sound() }
 
   // Nothing else changes.
@@ -138,6 +134,18 @@ pub fn State.end_day(edit self, id: Str, now: Moment) -> Int {
 
   for name, island in all { @islands.put((id, name), island) }
   @games.put(id, game)
+  prove every key: (Text, Text) {
+    if key.0 == id and @islands.row(key) is some(island) {
+      all.get(key.1) == island and island.holdovers_hold(game.sunset())
+    }
+  }
+
+  prove every key: (Text, Text) {
+    if @islands.row(key) is some(island) {
+      (old @islands).row(key) is some(was) and if was.kinds_differ() { island.kinds_differ() }
+    }
+  }
+
   game.nights_scored
 }
 
@@ -335,6 +343,7 @@ pub State is saved_state.Stored {
       proved require every_island_is_scored(before, after)
       proved require true_time_stands_by_day(before, after)
       proved require clocks_stand_by_day(before, after)
+      proved require islands_start_new(before, after)
     }
   }
 }
@@ -397,6 +406,13 @@ spec fn clocks_stand_by_day(before: State, after: State) -> Bool {
       after.games.row(key.0)?.nights_scored != before.games.row(key.0)?.nights_scored
         or now.stands_since(was)
     }
+  }
+}
+
+// So only a night puts anything in what a clock has learned.
+spec fn islands_start_new(before: State, after: State) -> Bool {
+  every key: (Text, Text) {
+    if before.islands.row(key) is none and after.islands.row(key) is some(added) { added.is_new() }
   }
 }
 
