@@ -120,6 +120,8 @@ pub fn Game.end_day(edit self, edit islands: Map<Text, Island>, now: Moment) -> 
     spec was = island
     outcomes[name] = island.pass_evening(nightfall)
     island.pass_night(nightfall, night, @fault_for(name))
+
+    // The proof only finds this for the whole map once it has it for each island.
     prove had_night(was, island, outcomes.get(name), nightfall)
   }
 
