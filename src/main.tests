@@ -592,6 +592,22 @@ test "a budget is the same after a restart" with scenarios {
   })
 }
 
+test "a budget that's read as night falls is wholly one day's or the next's" with scenarios {
+  with_server(() => {
+    class = start_game(sign_up("hana"))
+    (ann, path) = (class.new_player("ann"), "{class.path}/budget")
+    _ = class.ask(ann, "gannet")
+    first = ann.get(path)
+    replies = simulate(only: [], () => tasks.map_index(2, i => if i == 0 {
+      class.end_day(1)
+    } else {
+      ann.get(path)
+    }))
+
+    expect [first.body, ann.get(path).body].has(replies[1].body)
+  })
+}
+
 const anns_quartz = `{"island":"ann","clock":"quartz","rate":-4000}`
 
 test "a spoil starts after tonight's scores, and is named in tomorrow's" with scenarios {
