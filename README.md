@@ -2,7 +2,8 @@
 
 A timekeeping game for newcomers to running a time server, served as JSON over HTTP. Each player
 nurses three drifting clocks, spends a daily allowance on delayed readings from other islands, and
-scores each night by the narrowest true claim about the time. The host may secretly spoil a clock.
+scores each night by the narrowest true claim about the time. An error budget shows them what margin
+is safe to claim. The host may secretly spoil a clock.
 
 [GUIDE.md](GUIDE.md) teaches the game and lists every request. The server also serves it at `/`.
 
@@ -26,8 +27,12 @@ With no hosting key set, this plays a first day, in which the host ends the day 
     for from in gannet petrel albatross; do send $ann POST $game/readings "{\"from\": \"$from\"}"; done
     fix=$(send $ann GET $game/island | sed 's/.*"kind":"quartz"[^}]*"suggested_correction":\([-0-9]*\).*/\1/')
     send $ann PATCH $game/clocks/quartz "{\"correction\": $fix}"
-    send $ann PUT $game/claim '{"clock": "quartz", "margin": 300}'
+    safe=$(send $ann GET $game/budget | sed 's/.*"quartz"\(.*\)"chronometer".*/\1/; s/.*"safe_margin":\([0-9]*\).*/\1/')
+    send $ann PUT $game/claim "{\"clock\": \"quartz\", \"margin\": $safe}"
     send $hana POST $game/nights '{"day": 1}'
+
+It opens data from before there were budgets. Once a night has fallen, those earlier builds won't
+open it again, so take a backup if you may want to go back.
 
 ### In public
 
@@ -75,10 +80,10 @@ The numbers are those of the rules in [NOTES.md](NOTES.md).
    whichever route or job makes it fall. Nothing but a night moves the true time or a score. Nights
    fall one at a time, and an outcome never changes, though it's deleted with its island.
 7. **Nobody is shown the true time or the spoil early.** The replies to `GET` for a game, an island, a
-   night's report and the spoil, and their refusals, stay the same if the true time, a clock's fault
-   or bias, or an island's current is changed. Only the host's depend on tonight's spoil. A night's
-   outcomes record only the faults that were at work on its evening. A reading is made of the other
-   island's answer and the delays, and nothing else.
+   budget, a night's report and the spoil, and their refusals, stay the same if the true time, a
+   clock's fault or bias, or an island's current is changed. Only the host's depend on tonight's
+   spoil. A night's outcomes record only the faults that were at work on its evening. A reading is
+   made of the other island's answer and the delays, and nothing else.
 
    **Nobody else can touch an island.** By day only its keeper changes it, and a night leaves its
    keeper and its claim alone. Only its keeper adds or removes it, unless its host deletes the whole
@@ -92,6 +97,14 @@ The numbers are those of the rules in [NOTES.md](NOTES.md).
 9. **When a hosting key is set, no route or job makes a new game without it.** Only `POST /games` makes
    one, and only after a `Hosting-Key` header has matched the key byte for byte. Reading the key from
    `HOSTING_KEY` is only tested. The proof wouldn't notice a saved game being copied under a new id.
+10. **A claim of a clock's `safe_margin` hits,** if that clock isn't adjusted again that day, isn't
+    spoiled, and any `majority` that was shown with it holds the true time. On the same terms the
+    clock isn't suspect, and its reported error is within `error`. A clock's real bias is always
+    within `bias`, and an unspoiled clock's `holdover` always holds the true time.
+11. **Each field of a budget is the guide's sum,** and is null just when the guide says. It's made of
+    what the player's island shows, and of each clock's `bias` and `holdover`. Those start as on a
+    first day, and no route or job changes them by day. Each night sets them by the guide's sums, from
+    its report and from what the island showed before and after it.
 
 **Deleting is done in small steps,** of at most 500 outcomes, and a deleted game stays in the queue
 until it has none left. That those steps succeed when memory is full is only tested.
@@ -102,10 +115,13 @@ until it has none left. That those steps succeed when memory is full is only tes
   a handler's passing on the real caller, and writing a reply as JSON are only tested.
 - The proof of secrecy is in src/secrecy.stet, which lists what may be known. Clocks' faces are on that
   list, and are meant to be clues. What's left of a large correction also gives the true time, to
-  within 2,000 ticks. The proof wouldn't notice a secret that was copied into a listed field, or into
-  an outcome. For a fault, its proof of `GET /games/ID` starts from the islands that were found. It
-  leaves out `GET /games`, the writes' replies and refusals, and timing.
-- Rule 5, and that a host keeps no island, are proved of a server that started empty.
+  within 2,000 ticks. The proof wouldn't notice a secret that was copied into an outcome, or into a
+  listed field other than the two in rule 11. For a fault, its proof of `GET /games/ID` starts from
+  the islands that were found. It leaves out `GET /games`, the writes' replies and refusals, and timing.
+- Rules 5 and 10, and that a host keeps no island, are proved of a server that started empty. That a
+  game from before there were budgets opens and carries on is only tested.
+- The sums in rule 11 are in src/by_hand.stet and src/budget.stet. They share the table of clocks with
+  the code, and a test compares that with the guide's.
 
 ## What's checked as it runs
 
@@ -128,7 +144,9 @@ time, and lets just one read the hosting key. The compiler checks that.
 - That a short hosting key stops the server, that no other request needs the key, and that it's in no
   reply, log or saved data.
 - That a fair request is accepted, and that a spoil or a correction reaches the clock that it names.
-- How clocks drift with age and temperature, and that they run on overnight.
+- That a budget is refused after the last night, and that following it scores well. Another test works
+  out each budget by hand from the player's other replies, and compares it with what's sent.
+- How clocks drift with age and temperature, beyond keeping within their budgets.
 - Nightfall by the wall clock, and that nothing is lost or done twice after a crash or when requests
   come at once.
 
