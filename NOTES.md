@@ -1,5 +1,13 @@
 # Notes
 
+## Open questions about the spec
+
+- **May a clock that's ahead be stepped back?** For now, no: a step of a negative correction gets 409
+  `cannot_step`, and the correction is still fed in. The ticket for steps says that "the face moves by
+  the correction", and all of its cases go forward. But SPEC.md and rule 3 say that no correction makes
+  a clock run backward, and the ticket doesn't lift that. So a player whose clock is far ahead still has
+  to wait for it. Stepping back would take an exception in both.
+
 ## Rules that must always hold
 
 1. A range that misses the true time always scores below one that contains it.
@@ -17,6 +25,9 @@
     spoiled or my `majority` was wrong.
 11. The budget tells me nothing that I couldn't work out from the guide and from what I've already
     been shown.
+12. A step never changes the time that my clock is set to: its face plus its correction is the same
+    before and after.
+13. A step changes only the clock that I named, and no clock is stepped twice in a day.
 
 ## Other rules that a user would notice
 
@@ -34,6 +45,7 @@ GUIDE.md has the rules of play. These aren't in it.
   right if all of its readings that day were, and in rule 8 it allows what its vote does.
 - What's left of a correction that's too large to be fed in by sunset may give away the night's
   length, to within 2,000 ticks.
+- In rule 10, a step counts as adjusting the clock, since it can change what's in by nightfall.
 - In rule 11, whatever my island or a report had on show counts, whether or not I looked. So
   `holdover` counts what was fed in overnight, even if I replace the rest of that correction unseen.
 - A budget may point to a spoiled clock, or come close to the true time. Rule 7 allows that, since
