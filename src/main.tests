@@ -865,6 +865,28 @@ test "a game that was saved before there were budgets carries on" with scenarios
   })
 }
 
+// The same from the last build without steps. Ann's game is on its second day, and her quartz has a
+// correction of 600.
+const stepless_data = embed "before_steps/data/"
+const stepless_island: Str = embed "before_steps/replies/island.json"
+const stepless_budget: Str = embed "before_steps/replies/budget.json"
+
+test "a game that was saved before there were steps carries on" with scenarios {
+  scenarios.run(main, autostart: false, () => {
+    for (name, bytes) in stepless_data {
+      main_host().edit_disk(disk => disk.write_file("data/{name}", bytes))
+    }
+
+    start([])
+    (hana, ann) = (log_in("hana"), log_in("ann"))
+    path = "/games/{ann.get("/games").text_at("games.0.id")}"
+    island = ann.get("{path}/island")
+    expect island.body == stepless_island and island.int_at("clocks.1.correction") == 600
+    expect ann.get("{path}/budget").body == stepless_budget
+    expect hana.post("{path}/nights", `{"day":2}`).status() == 201
+  })
+}
+
 test "an old session needs the password to delete the account" with scenarios {
   with_server(() => {
     ann = sign_up("ann")

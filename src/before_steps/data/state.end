@@ -1,0 +1,2 @@
+
+50375373 8884 12 2 4512
