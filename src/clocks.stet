@@ -52,6 +52,8 @@ pub type Timepiece {
   // What it alone says of the true time at today's sunset. It's worked out as the night ends, since
   // the day's adjustments replace the trim and the correction that it needs.
   pub readonly holdover: Range? = none,
+
+  pub readonly was_stepped_today: Bool = false,
 }
   claim every method { @face >= old @face }
 
@@ -76,7 +78,7 @@ pub fn Timepiece.new(kind: Kind, true_time: Tick) -> Timepiece {
 // What it would show if its correction were all in.
 pub fn Timepiece.corrected_face(self) -> Tick { @face + @correction }
 
-// Replaces what's left of any earlier correction. The face doesn't move until the clock runs.
+// Replaces what's left of any earlier correction. It doesn't move the face.
 pub fn Timepiece.adjust(edit self, correction: Correction, trim: Trim) {
   claim @face == old @face and @correction == correction and @trim == trim
 
@@ -84,10 +86,24 @@ pub fn Timepiece.adjust(edit self, correction: Correction, trim: Trim) {
   @trim = trim
 }
 
+pub type CannotStep = already_stepped | no_correction | backward
+
+// Puts in what's left of its correction at once. One that would set the face back can only be fed
+// in, since no correction may make a clock run backward.
+pub fn Timepiece.step(edit self) {
+  if @was_stepped_today { fail CannotStep.already_stepped }
+  if @correction == 0 { fail CannotStep.no_correction }
+  if @correction < 0 { fail CannotStep.backward }
+  @face += @correction
+  @correction = 0
+  @was_stepped_today = true
+}
+
 // Begins a new day of the clock's life, in which it has this fault. Any earlier one ends.
 pub fn Timepiece.grow_older(edit self, fault: Fault) {
   @age += 1
   @fault = fault
+  @was_stepped_today = false
 }
 
 // This is a secret until the night is scored, so package.stet limits who may ask.

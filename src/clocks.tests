@@ -52,3 +52,25 @@ test "the slowest clock, set back by a day, still goes forward" {
   _ = clock.run(each(1, 1_999, 2_000, ticks_per_day), 40)
   expect clock.face > 0
 }
+
+test "a step puts in what's left of a correction, once a day" {
+  var clock = perfect(:maser)
+  clock.adjust(7, 0)
+  _ = clock.run(10_000, mild)
+  clock.step()
+  expect clock.face == 10_007 and clock.correction == 0
+
+  clock.adjust(1, 0)
+  expect clock.step() fails :already_stepped
+  clock.grow_older(0)
+  clock.step()
+  expect clock.face == 10_008
+}
+
+test "a step never sets a clock back" {
+  var clock = perfect(:quartz)
+  clock.adjust(each(-1, -ticks_per_day), 0)
+  before = clock
+  expect clock.step() fails :backward
+  expect clock == before
+}

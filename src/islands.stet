@@ -112,6 +112,11 @@ pub fn Island.adjust(edit self, kind: Kind, correction: Correction?, trim: Trim?
   clock.adjust(correction else clock.correction, trim else clock.trim)
 }
 
+pub fn Island.step(edit self, kind: Kind) {
+  edit clock = @clocks.first_where(one => one.kind == kind) else fail NoSuchClock {}
+  clock.step()
+}
+
 pub fn Island.make_claim(edit self, claimed: Claim) {
   _ = @clock(claimed.clock)
   @claimed = claimed

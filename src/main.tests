@@ -286,6 +286,103 @@ test "a correction replaces the last one, and doesn't make the face jump" with s
   })
 }
 
+fn Class.correct(self, player: TestClient, kind: Str, correction: Int) -> Reply {
+  player.patch("{@path}/clocks/{kind}", json.object().put("correction", correction).finish())
+}
+
+fn Class.step(self, player: TestClient, kind: Str) -> Reply {
+  player.post("{@path}/clocks/{kind}/step", "")
+}
+
+fn cannot_step(reply: Reply, why: Str) -> Bool {
+  reply.status() == 409
+    and reply.text_at("error") == "cannot_step"
+    and reply.text_at("message").contains(why)
+}
+
+test "a step puts in one clock's correction, and leaves the rest of the island" with scenarios {
+  with_server(() => {
+    class = start_game(sign_up("hana"))
+    ann = class.new_player("ann")
+    _ = class.ask(ann, "gannet")
+    kinds = ["pendulum", "quartz", "chronometer"]
+    for kind in kinds {
+      _ = ann.patch("{class.path}/clocks/{kind}", `{"correction":20000,"trim":40}`)
+    }
+
+    for at, kind in kinds {
+      (before, clock) = (ann.get("{class.path}/island"), "clocks.{at}")
+      expected = json.object()
+        .put("kind", kind)
+        .put("face", before.int_at("{clock}.face") + 20_000)
+        .put("age", 0)
+        .put("correction", 0)
+        .put("trim", 40)
+        .put("suggested_correction", before.int_at("{clock}.suggested_correction") - 20_000)
+        .finish()
+
+      stepped = class.step(ann, kind)
+      expect stepped.status() == 200
+      expect stepped.body == before.body.replace(before.json_at(clock), expected)
+      expect ann.get("{class.path}/island").body == stepped.body
+    }
+  })
+}
+
+test "a step with no correction, or a negative one, is refused and costs nothing" with scenarios {
+  with_server(() => {
+    class = start_game(sign_up("hana"))
+    ann = class.new_player("ann")
+    for (correction, why) in [(0, "no correction"), (-1, "backward"), (-86_400_000, "backward")] {
+      before = class.correct(ann, "quartz", correction)
+      expect cannot_step(class.step(ann, "quartz"), why)
+      expect ann.get("{class.path}/island").body == before.body
+    }
+
+    _ = class.correct(ann, "quartz", 450)
+    expect class.step(ann, "quartz").status() == 200
+  })
+}
+
+test "each clock is stepped once a day, even after a restart" with scenarios {
+  with_server(() => {
+    class = start_game(sign_up("hana"))
+    ann = class.new_player("ann")
+    _ = class.correct(ann, "quartz", 450)
+    expect class.step(ann, "quartz").status() == 200
+
+    before = class.correct(ann, "quartz", 30)
+    expect cannot_step(class.step(ann, "quartz"), "already been stepped")
+    kill()
+    start([])
+    expect cannot_step(class.step(ann, "quartz"), "already been stepped")
+    expect ann.get("{class.path}/island").body == before.body
+
+    _ = class.correct(ann, "pendulum", 7_000)
+    expect class.step(ann, "pendulum").status() == 200
+    _ = class.end_day(1)
+    _ = class.correct(ann, "quartz", 30)
+    expect class.step(ann, "quartz").status() == 200
+  })
+}
+
+test "a step is for a player's own clock, in a game that isn't over" with scenarios {
+  with_server(() => {
+    class = start_game(sign_up("hana"), `{"title":"a","nights":1}`)
+    ann = class.new_player("ann")
+    _ = class.correct(ann, "quartz", 900_000)
+    by_host = class.step(class.host, "quartz")
+    expect by_host.status() == 403 and by_host.text_at("error") == "is_host"
+    expect class.step(sign_up("bo"), "quartz").status() == 404
+    expect class.step(anonymous(), "quartz").status() == 401
+    for kind in ["maser", "sundial"] { expect class.step(ann, kind).status() == 404 }
+
+    _ = class.end_day(1)
+    too_late = class.step(ann, "quartz")
+    expect too_late.status() == 409 and too_late.text_at("error") == "game_over"
+  })
+}
+
 test "a claim is a whole number of ticks around one of your own clocks" with scenarios {
   with_server(() => {
     class = start_game(sign_up("hana"))
@@ -883,6 +980,9 @@ test "a game that was saved before there were steps carries on" with scenarios {
     island = ann.get("{path}/island")
     expect island.body == stepless_island and island.int_at("clocks.1.correction") == 600
     expect ann.get("{path}/budget").body == stepless_budget
+
+    stepped = ann.post("{path}/clocks/quartz/step", "")
+    expect stepped.int_at("clocks.1.face") == island.int_at("clocks.1.face") + 600
     expect hana.post("{path}/nights", `{"day":2}`).status() == 201
   })
 }
@@ -917,6 +1017,8 @@ fn set_up_customer(name: Str) -> Customer {
 
   _ = class.ask(player, "gannet")
   _ = player.patch("{class.path}/clocks/quartz", `{"correction":-5,"trim":3}`)
+  for kind in ["pendulum", "chronometer"] { _ = class.correct(player, kind, 7) }
+  _ = class.step(player, "pendulum")
   Customer {
     people: [host, player],
     refused: [

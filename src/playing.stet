@@ -5,7 +5,7 @@ import server/http { Created, Reply, Request, Response, SignedIn }
 import server/verbs { Verbs }
 import ./access { Seat }
 import ./budget { Budget }
-import ./clocks { Correction, Kind, Trim }
+import ./clocks { CannotStep, Correction, Kind, Trim }
 import ./island_view { IslandView, describe }
 import ./islands { Claim, Island }
 import ./links { Reading }
@@ -17,6 +17,7 @@ pub fn add_routes(edit router: http.Router<Text>) {
   router.read("GET /games/:id/budget", show_budget)
   router.write("POST /games/:id/readings", ask_for_reading)
   router.write("PATCH /games/:id/clocks/:kind", adjust_clock)
+  router.write("POST /games/:id/clocks/:kind/step", step_clock)
   router.write("PUT /games/:id/claim", make_claim)
 }
 
@@ -104,7 +105,7 @@ fn change_island(
   caller: SignedIn<Text>,
   request: Request,
   id: Str,
-  change: fn(edit Island) fails islands.NoSuchClock,
+  change: fn(edit Island) fails islands.NoSuchClock | error.Error,
 ) -> Response {
   database.write(request, caller, (state, tx) => {
     var seat = access.seat(state, tx.user_id, id)
@@ -128,6 +129,20 @@ fn adjust_clock(
   wanted: Adjustment,
 ) -> Response {
   change_island(caller, request, id, island => island.adjust(kind, wanted.correction, wanted.trim))
+}
+
+fn step_clock(caller: SignedIn<Text>, request: Request, id: Str, kind: Kind) -> Response {
+  change_island(caller, request, id, island => {
+    island.step(kind) catch CannotStep(why) {
+      fail error.conflict(explain(why), code: "cannot_step")
+    }
+  })
+}
+
+table explain(why: CannotStep) -> error.Sentence {
+  :already_stepped => "That clock has already been stepped today."
+  :no_correction   => "That clock has no correction left to put in."
+  :backward        => "A clock never runs backward, so a negative correction can only be fed in."
 }
 
 fn make_claim(caller: SignedIn<Text>, request: Request, id: Str, claimed: Claim) -> Response {
