@@ -1,6 +1,6 @@
 // These run real islands, with luck that's chosen to give the ticket's numbers.
 import ./clocks { Fault }
-import ./islands { Island, evening }
+import ./islands { Claim, Island, evening }
 
 // Each `jitter` in the game has a bound of its own. It draws what's set for that, or else 0.
 shared type Luck { by_bound: Map<Int, Int> = Map() }
@@ -179,4 +179,55 @@ test "the fastest and slowest clocks reach the holdover's ends, on the longest o
 
   holdover = quartz(island).holdover else panic("a night has fallen")
   expect evening + length == if sign > 0 { holdover.earliest } else { holdover.latest }
+}
+
+test "the error counts the whole of a correction once it's stepped" {
+  var island = new_island(forecast: 20)
+  majority = range(20_900, 21_100)
+  island.adjust(:quartz, 20_000, none)
+  expect quartz(island, majority).safe_margin == 14_837
+
+  island.step(:quartz)
+  expect island.clock(:quartz).face == 21_000 and island.clock(:quartz).correction == 0
+  expect quartz(island, majority).error == bounds(-237, 237)
+  expect quartz(island, majority).safe_margin == 237
+}
+
+// The quartz was stepped by 20,000 yesterday, and claimed with its safe margin.
+fn day_after_step() -> Island {
+  var island = new_island(forecast: 20, quartz_bias: -400)
+  island.adjust(:quartz, 20_000, none)
+  island.step(:quartz)
+  island.make_claim(Claim { clock: :quartz, margin: 237 })
+  expect island.next_day(sunset: 21_000, length: 75_599_392, forecast: 20) == (-400, -50)
+  island
+}
+
+test "a stepped clock hits that night, and its step isn't taken for drift" {
+  island = day_after_step()
+  expect island.score == 175 and island.clock(:quartz).face == 86_420_000
+  expect quartz(island).bias == bounds(-700, -100)
+  expect quartz(island).holdover == range(86_419_864, 86_420_938)
+}
+
+test "a step that the evening would have fed in leaves the budget as it was" {
+  var island = day_after_step()
+  expect island.step(:quartz) fails clocks.CannotStep.no_correction
+  island.adjust(:quartz, 450, none)
+  before = quartz(island)
+  island.step(:quartz)
+  expect island.clock(:quartz).face == 86_420_450
+  expect quartz(island) == before and before.error == bounds(-612, 612)
+}
+
+test "a correction that's set after a step is fed in that evening" {
+  var island = day_after_step()
+  island.adjust(:quartz, 450, none)
+  island.step(:quartz)
+  island.adjust(:quartz, 30, none)
+  expect island.step(:quartz) fails clocks.CannotStep.already_stepped
+  expect island.clock(:quartz).face == 86_420_450
+
+  reported = island.pass_evening(86_420_450 + evening).clocks[1]
+  expect reported.error == 30 + reported.rate / 8 and island.clock(:quartz).correction == 0
 }

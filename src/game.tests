@@ -156,6 +156,23 @@ test "a safe margin hits with no readings, however wildly the clocks are adjuste
   }
 }
 
+test "a safe margin that's claimed after a step hits, however wild the step" {
+  var sea = Sea(max_nights)
+  _ = sea.end_day()
+  while not sea.game.is_over() {
+    for clock in sea.budget() {
+      sea.skye().adjust(clock.kind, 1 + Random.below(60_000), none)
+      sea.skye().step(clock.kind)
+      sea.skye().adjust(clock.kind, jitter(60_000), jitter(43_200))
+    }
+
+    if sea.game.nights_scored % 2 == 0 { _ = sea.ask_lighthouses() }
+    expect sea.budget().all(clock => not clock.is_suspect)
+    sea.claim_safely()
+    expect sea.end_day().points > 0
+  }
+}
+
 test "a large spoil makes just its clock suspect, for just that day" {
   var sea = Sea(4)
   _ = sea.end_day()

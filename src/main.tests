@@ -1137,6 +1137,7 @@ type Own = pendulum | quartz | chronometer
 type Move =
   | ask(Source)
   | adjust(Own, clocks.Correction, clocks.Trim)
+  | step(Own)
   | lie(clocks.Correction)
   | spoil(Own, clocks.Fault)
   | night
@@ -1144,6 +1145,7 @@ type Move =
 // Ann makes these moves, or the others do, and after each one she checks her budget by hand.
 fn check_by_hand(class: Class, ann: TestClient, bo: TestClient, moves: [Move]) {
   var pencils = new_pencils(), island = ann.get("{class.path}/island")
+  var stepped_today = List<Own>()
   for move in moves {
     done = match move {
       :ask(source) => class.ask(ann, source.name)
@@ -1151,6 +1153,7 @@ fn check_by_hand(class: Class, ann: TestClient, bo: TestClient, moves: [Move]) {
         "{class.path}/clocks/{clock.name}",
         json.object().put("correction", correction).put("trim", trim).finish(),
       )
+      :step(clock) => class.step(ann, clock.name)
       :lie(ticks) =>
         bo.patch("{class.path}/clocks/quartz", json.object().put("correction", ticks).finish())
       :spoil(clock, rate) => class.host.put(
@@ -1160,7 +1163,16 @@ fn check_by_hand(class: Class, ann: TestClient, bo: TestClient, moves: [Move]) {
       :night => class.end_day(island.int_at("day"))
     }
 
-    expect done.status() is 200 | 201
+    if move is :step(clock) {
+      may_step =
+        island.int_at("clocks.{Int(clock)}.correction") > 0 and not stepped_today.has(clock)
+      expect done.status() == if may_step { 200 } else { 409 }
+      if may_step { stepped_today.push(clock) }
+    } else {
+      expect done.status() is 200 | 201
+    }
+
+    if move is :night { stepped_today.clear() }
     before = replace(edit island, ann.get("{class.path}/island"))
     budget = ann.get("{class.path}/budget")
     for at, edit pencil in pencils {
@@ -1191,5 +1203,17 @@ test "so can one who joins on day 5, and meets a spoil, a liar and a huge correc
     second_day: List<Move> = [:adjust(:pendulum, 7, 0), :ask(:gannet), :night]
     third_day: List<Move> = [:lie(900_000), :ask(:bo), :ask(:gannet), :ask(:petrel), :night]
     check_by_hand(class, ann, bo, first_day + second_day + third_day)
+  })
+}
+
+test "so can one who steps a spoiled clock, and another whose correction is partly in"
+    with scenarios {
+  with_server(() => {
+    class = start_game(sign_up("hana"), roomy)
+    (ann, bo) = (class.new_player("ann"), class.new_player("bo"))
+    first_day: List<Move> = [:spoil(:quartz, -5_000), :adjust(:pendulum, 900_000, 0), :night]
+    second_day: List<Move> = [:step(:pendulum), :adjust(:quartz, 4_400, 9), :step(:quartz)]
+    after_that: List<Move> = [:ask(:gannet), :adjust(:quartz, 60_000, 0), :step(:quartz), :night]
+    check_by_hand(class, ann, bo, first_day + second_day + after_that + after_that)
   })
 }
