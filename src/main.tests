@@ -383,6 +383,73 @@ test "a step is for a player's own clock, in a game that isn't over" with scenar
   })
 }
 
+test "a repeat of a step gets the same reply, and moves nothing" with scenarios {
+  with_server(() => {
+    class = start_game(sign_up("hana"))
+    ann = class.new_player("ann")
+    retrier = ann.with_header("idempotency-key", "k")
+    face = class.correct(ann, "chronometer", 86_400_000).int_at("clocks.2.face")
+    first = class.step(retrier, "chronometer")
+    expect first.int_at("clocks.2.face") == face + 86_400_000
+
+    before = class.correct(ann, "chronometer", 30)
+    repeat = class.step(retrier, "chronometer")
+    expect repeat.status() == 200 and repeat.body == first.body
+    expect ann.get("{class.path}/island").body == before.body
+  })
+}
+
+test "whatever fails, steps that come at once move a clock once" with scenarios {
+  with_server(() => {
+    class = start_game(sign_up("hana"))
+    ann = class.new_player("ann")
+    face = class.correct(ann, "quartz", 450).int_at("clocks.1.face")
+    replies = simulate(() => tasks.map_index(2, _ => {
+      _ = class.correct(ann, "quartz", 450)
+      class.step(ann, "quartz")
+    }))
+
+    again = class.step(ann, "quartz")
+    expect (replies + [again]).count(reply => reply.end is :status(200)) <= 1
+    expect ann.get("{class.path}/island").int_at("clocks.1.face") == face + 450
+  })
+}
+
+test "a step as night falls counts wholly for one day or the next" with scenarios {
+  with_server(() => {
+    class = start_game(sign_up("hana"))
+    ann = class.new_player("ann")
+    _ = class.correct(ann, "quartz", 900_000)
+    replies = simulate(only: [], () => tasks.map_index(2, i => if i == 0 {
+      class.end_day(1)
+    } else {
+      class.step(ann, "quartz")
+    }))
+
+    was_in_time = replies[1].int_at("day") == 1
+    expect (replies[0].int_at("islands.1.clocks.1.error") > 890_000) == was_in_time
+    _ = class.correct(ann, "quartz", 30)
+    expect class.step(ann, "quartz").status() == if was_in_time { 200 } else { 409 }
+  })
+}
+
+test "a step doesn't change what an island tells its neighbors" with scenarios {
+  with_server(() => {
+    class = start_game(sign_up("hana"))
+    (ann, bo) = (class.new_player("ann"), class.new_player("bo"))
+    _ = bo.put("{class.path}/claim", `{"clock":"pendulum","margin":100}`)
+    set_to = class.correct(bo, "pendulum", 9_000).int_at("clocks.0.face") + 9_000
+    before = class.ask(ann, "bo")
+    expect class.step(bo, "pendulum").status() == 200
+
+    for reading in [before, class.ask(ann, "bo")] {
+      (earliest, latest) = (reading.int_at("range.earliest"), reading.int_at("range.latest"))
+      expect earliest <= set_to - 100 and set_to + 100 <= latest
+      expect latest - earliest == 200 + reading.int_at("round_trip")
+    }
+  })
+}
+
 test "a claim is a whole number of ticks around one of your own clocks" with scenarios {
   with_server(() => {
     class = start_game(sign_up("hana"))
@@ -723,6 +790,18 @@ test "a spoil starts after tonight's scores, and is named in tomorrow's" with sc
   })
 }
 
+test "a spoiled clock steps as any other does, and stays spoiled" with scenarios {
+  with_server(() => {
+    class = start_game(sign_up("hana"))
+    ann = class.new_player("ann")
+    _ = class.host.put("{class.path}/spoil", anns_quartz.replace("4000", "5000"))
+    _ = class.end_day(1)
+    face = class.correct(ann, "quartz", 4_400).int_at("clocks.1.face")
+    expect class.step(ann, "quartz").int_at("clocks.1.face") == face + 4_400
+    expect class.end_day(2).int_at("islands.1.clocks.1.spoiled_by") == -5_000
+  })
+}
+
 test "a spoil needs a real clock and a day to act in, and can be called off" with scenarios {
   with_server(() => {
     class = start_game(sign_up("hana"), `{"title":"a","nights":2}`)
@@ -765,6 +844,9 @@ test "no player can tell that a spoil has been ordered" with scenarios {
       outsiders: [ann, anonymous()],
       () => class.host.put("{class.path}/spoil", anns_quartz),
     )
+
+    _ = class.correct(ann, "quartz", 9)
+    expect class.step(ann, "quartz").status() == 200
   })
 }
 
@@ -784,6 +866,8 @@ test "on the day that a spoil is at work, the other players can't tell" with sce
 
     _ = class.end_day(1)
     _ = class.ask(bo, "ann")
+    _ = class.correct(bo, "quartz", 9)
+    expect class.step(bo, "quartz").status() == 200
   })
 }
 
@@ -832,6 +916,7 @@ test "nothing but its face tells a player that their own clock is spoiled" with 
     _ = class.ask(bo, "ann")
     _ = ann.put("{class.path}/claim", `{"clock":"quartz","margin":9}`)
     _ = ann.patch("{class.path}/clocks/quartz", `{"correction":9,"trim":9}`)
+    expect class.step(ann, "quartz").status() == 200
   })
 }
 
@@ -867,6 +952,7 @@ test "nothing but the clocks tells anyone the true time before nightfall" with s
     _ = class.ask(ann, "gannet")
     _ = ann.put("{class.path}/claim", `{"clock":"quartz","margin":9}`)
     _ = ann.patch("{class.path}/clocks/quartz", `{"correction":9,"trim":9}`)
+    expect class.step(ann, "quartz").status() == 200
   })
 }
 

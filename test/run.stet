@@ -7,6 +7,8 @@ import ./built_server { allowance, nights, player_count, sign_up, start, start_g
 
 data Agreement is Json { asked: Int, votes: Int }
 data Island is Json { readings_left: Int, agreement: Agreement? }
+data Dial is Json { face: Int, correction: Int }
+data Dials is Json { clocks: List<Dial> }
 data ClockBudget is Json { is_suspect: Bool, safe_margin: Int? }
 data Budget is Json { clocks: List<ClockBudget> }
 data Result is Json { name: Text, points: Int }
@@ -38,6 +40,20 @@ fn check_safe_margins(player: web.Client, id: Str) {
   }
 }
 
+// Steps each clock by the largest correction.
+fn step_clocks(player: web.Client, id: Str) {
+  before = player.get_json<Dials>("/games/{id}/island").clocks
+  for at, kind in ["pendulum", "quartz", "chronometer"] {
+    correction = web.Request { method: "PATCH", body: :json(`{"correction":86400000}`) }
+    _ = player.request("/games/{id}/clocks/{kind}", correction)
+    _ = player.request("/games/{id}/clocks/{kind}/step", web.Request { method: "POST" })
+    after = player.get_json<Dials>("/games/{id}/island").clocks[at]
+    if after.face != before[at].face + 86_400_000 or after.correction != 0 {
+      panic("a step didn't put in its correction")
+    }
+  }
+}
+
 fn main() {
   var server = start()
   host = sign_up("hana")
@@ -47,6 +63,7 @@ fn main() {
   var totals = Map<Text, Int>()
   for day in 1..=nights {
     check_safe_margins(players[0], id)
+    step_clocks(players[1], id)
     report = host.post_json<Report>("/games/{id}/nights", json.object().put("day", day).finish())
     for result in report.islands { totals.get_or_insert(result.name, 0) += result.points }
   }
