@@ -223,14 +223,17 @@ pub spec fn Island.follows(self, earlier: Island) -> Bool {
     }
 }
 
-// Whether its forecast and its clocks are as they were `earlier`, but for corrections and trims.
+// Whether its forecast and its clocks are as they were `earlier`, but for corrections, trims and
+// each clock's one step of the day.
 pub spec fn Island.stands_since(self, earlier: Island) -> Bool {
   @forecast == earlier.forecast
     and @clocks.size == earlier.clocks.size
     and every at in 0..@clocks.size {
       (now, was) = (@clocks[at], earlier.clocks[at])
-      (now.kind, now.face, now.age, now.learned_bias, now.holdover, now.secret_fault())
-        == (was.kind, was.face, was.age, was.learned_bias, was.holdover, was.secret_fault())
+      took_step = now.was_stepped_today and not was.was_stepped_today
+      (now.kind, now.age, now.learned_bias, now.holdover, now.secret_fault())
+          == (was.kind, was.age, was.learned_bias, was.holdover, was.secret_fault())
+        and (took_step or (now.face, now.was_stepped_today) == (was.face, was.was_stepped_today))
     }
 }
 

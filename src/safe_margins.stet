@@ -1,14 +1,14 @@
 // Proves that a budget can be trusted. Nothing calls this code.
 //
 // It starts from what `State.rules` proves of every change: the clocks are sound, they and the true
-// time stand still by day, and a night gives each island an outcome that `is_of` it.
+// time stand still by day but for steps, and a night gives each island an outcome that `is_of` it.
 import ./access
 import ./islands { Island, Outcome }
 import ./playing
 import ./state { State }
 
 // The member reads their budget in `state`. Later that day their island is `scored`, with this
-// `outcome`, and they haven't adjusted its clock number `at` in between.
+// `outcome`, and they haven't adjusted or stepped its clock number `at` in between.
 pub proof fn a_safe_margin_hits(
   state: State,
   member: Str,
@@ -24,6 +24,7 @@ pub proof fn a_safe_margin_hits(
       and scored.stands_since(seat.island)
       and scored.clocks[at].correction == seat.island.clocks[at].correction
       and scored.clocks[at].trim == seat.island.clocks[at].trim
+      and scored.clocks[at].was_stepped_today == seat.island.clocks[at].was_stepped_today
       and outcome.is_of(scored, seat.game.nightfall()) {
     (shown, reported) = (budget.clocks[at], outcome.clocks[at])
     was_misled = view.agreement?.majority is some(heard)

@@ -399,7 +399,8 @@ spec fn true_time_stands_by_day(before: State, after: State) -> Bool {
   }
 }
 
-// So a budget that was shown by day is about the clocks that are scored that night.
+// So a budget that was shown by day is about the clocks that are scored that night, and no face
+// moves twice in a day.
 spec fn clocks_stand_by_day(before: State, after: State) -> Bool {
   every key: (Text, Text) {
     if before.islands.row(key) is some(was) and after.islands.row(key) is some(now) {
