@@ -88,6 +88,13 @@ pub fn Timepiece.adjust(edit self, correction: Correction, trim: Trim) {
 
 pub type CannotStep = already_stepped | no_correction | backward
 
+// Whether it's `was` with all of its correction put in: it's set to the same time, it has used its
+// step, and nothing else has changed.
+pub spec fn Timepiece.is_step_of(self, was: Timepiece) -> Bool {
+  @face + @correction == was.face + was.correction
+    and self == (Timepiece { ..was, face: @face, correction: 0, was_stepped_today: true })
+}
+
 // Puts in what's left of its correction at once. One that would set the face back can only be fed
 // in, since no correction may make a clock run backward.
 pub fn Timepiece.step(edit self) {

@@ -112,7 +112,29 @@ pub fn Island.adjust(edit self, kind: Kind, correction: Correction?, trim: Trim?
   clock.adjust(correction else clock.correction, trim else clock.trim)
 }
 
+// Whether it's `was` with its clock number `at` stepped, and nothing else changed.
+pub spec fn Island.is_step_of(self, was: Island, at: Int) -> Bool {
+  self == (Island { ..was, clocks: @clocks })
+    and @clocks.size == was.clocks.size
+    and every i in 0..@clocks.size {
+      if i == at { @clocks[i].is_step_of(was.clocks[i]) } else { @clocks[i] == was.clocks[i] }
+    }
+}
+
 pub fn Island.step(edit self, kind: Kind) {
+  claim if (old @clocks).find_where(one => one.kind == kind) is some(at) {
+    named = (old @clocks)[at]
+    succeeds == (named.correction > 0 and not named.was_stepped_today)
+      and if succeeds { @is_step_of(old self, at) }
+  } else {
+    fails
+  }
+
+  claim if fails { identical(self, old self) }
+
+  // No neighbor is misled by it.
+  claim if (old self).answer() returns before and @answer() returns after { after == before }
+
   edit clock = @clocks.first_where(one => one.kind == kind) else fail NoSuchClock {}
   clock.step()
 }

@@ -132,6 +132,8 @@ fn adjust_clock(
 }
 
 fn step_clock(caller: SignedIn<Text>, request: Request, id: Str, kind: Kind) -> Response {
+  claim before Island.step(_, stepped) { stepped == kind }
+
   change_island(caller, request, id, island => {
     island.step(kind) catch CannotStep(why) {
       fail error.conflict(explain(why), code: "cannot_step")

@@ -343,6 +343,7 @@ pub State is saved_state.Stored {
       proved require every_island_is_scored(before, after)
       proved require true_time_stands_by_day(before, after)
       proved require clocks_stand_by_day(before, after)
+      proved require only_a_step_moves_a_face_by_day(before, after)
       proved require islands_start_new(before, after)
     }
   }
@@ -406,6 +407,18 @@ spec fn clocks_stand_by_day(before: State, after: State) -> Bool {
     if before.islands.row(key) is some(was) and after.islands.row(key) is some(now) {
       after.games.row(key.0)?.nights_scored != before.games.row(key.0)?.nights_scored
         or now.stands_since(was)
+    }
+  }
+}
+
+// A change that moves a face by day is a step of that clock, and touches no other island.
+spec fn only_a_step_moves_a_face_by_day(before: State, after: State) -> Bool {
+  every key: (Text, Text), at: Int {
+    if before.islands.row(key) is some(was)
+        and after.islands.row(key) is some(now)
+        and after.games.row(key.0)?.nights_scored == before.games.row(key.0)?.nights_scored
+        and now.clocks.get(at)?.face != was.clocks.get(at)?.face {
+      now.is_step_of(was, at) and after.islands.differs_only_at(before.islands, key)
     }
   }
 }
