@@ -31,10 +31,10 @@ sunset, and nobody knows just how long.
 3. **Correct a clock.** Its `suggested_correction` would set it to the middle of `best`. It's null if
    there's no `majority`, or if there's a tie and that middle is in none of the `places`.
 
-   A clock never jumps. It runs a little fast or slow until the correction is in, by at most 5,400
-   ticks in an evening and about 37,800 overnight, so a large one takes days. A new `correction`
-   replaces what's left of the last one. A `trim` is added to the clock's rate, and stays until you
-   change it.
+   A clock doesn't jump unless you step it, as described below. It runs a little fast or slow until
+   the correction is in, by at most 5,400 ticks in an evening and about 37,800 overnight, so a large
+   one takes days. A new `correction` replaces what's left of the last one. A `trim` is added to the
+   clock's rate, and stays until you change it.
 
 4. **Claim.** Choose a clock and a `margin`. Leave room for what the readings couldn't tell you, and
    for an eighth of a day's drift. Your claim stands, night after night, until you change it.
@@ -69,7 +69,7 @@ neighbor is worth a reading, and a careless one is worth outvoting.
 
 A real time server adds up all that could be wrong with its clock. `GET /games/ID/budget` does that
 sum for each of yours, from this guide and what you've been shown. It's free, changes nothing, and
-follows each reading, correction and trim at once.
+follows each reading, correction, trim and step at once.
 
 A clock's *known part* on a day is what the table gives for its age and that day's `forecast`, plus
 its trim. Its *slack* is its wander plus three degrees' worth of weather, which is 300 for a quartz.
@@ -79,10 +79,10 @@ Every range includes its ends, and a drift drops its fraction, toward zero.
   values within the slack of the reported `rate`, less that evening's known part and any `spoiled_by`.
 - `rate` is `bias` plus today's known part, widened by the slack each way.
 - `suggested_trim` is the present trim, less the middle of `rate`, with the middle rounded down.
-- `holdover` is what the clock alone says of the true time at sunset. It's the face, less last night's
-  reported `error`, the correction that was fed in overnight, and a night's drift. That's at any `rate`,
-  with the trim that it had then, for a night of any length. It stays the same all day, and is null on
-  your first.
+- `holdover` is what the clock alone says of the true time at sunset. It's the face before any step
+  today, less last night's reported `error`, the correction that was fed in overnight, and a night's
+  drift. That's at any `rate`, with the trim that it had then, for a night of any length. It stays the
+  same all day, and is null on your first.
 - `is_suspect` is true if `holdover` and `majority` share no tick. Then either the clock is spoiled,
   or your `majority` is wrong.
 - `error` is how far ahead the clock may be at nightfall. It's the face, plus the part of the correction
@@ -92,9 +92,9 @@ Every range includes its ends, and a drift drops its fraction, toward zero.
 - `safe_margin` is the larger end of `error`, ignoring signs. It's null if `error` is, or if it's over
   86,400,000, which is the most that you can claim.
 
-Claim a clock's `safe_margin`, and don't adjust it again that day, and you'll hit, unless that clock is
-spoiled or your `majority` was wrong. It's only good for that night, so look again each day. You may
-still gamble on less.
+Claim a clock's `safe_margin`, and don't adjust or step it again that day, and you'll hit, unless that
+clock is spoiled or your `majority` was wrong. It's only good for that night, so look again each day. You
+may still gamble on less.
 
 ### An example
 
@@ -114,6 +114,28 @@ That night's report gives it a `rate` of 660. The trim had canceled the weather,
 
 Only 5,400 ticks of a correction are in by nightfall, and `error` counts no more. So if a clock is
 further off than that, use its `suggested_correction` in step 2, or you may overshoot.
+
+## Stepping a clock
+
+A real time server that's far off doesn't wait for a correction to be fed in. It steps its clock.
+`POST /games/ID/clocks/quartz/step` puts in what's left of that clock's correction at once, so the face
+moves by that much and the `correction` becomes 0. It costs no allowance, and doesn't change how the
+clock drifts, its `bias` or `holdover`, or what your island tells others.
+
+**A step is worth taking when a clock is more than 5,400 ticks behind,** as it may be after time away.
+A smaller correction is in by nightfall anyway. Say that it's your first day, the forecast is 20, your
+quartz shows 1000, and `best` and `majority` are 20,900 to 21,100.
+
+1. **Set its `suggested_correction`,** which is 20,000. Its `safe_margin` is still 14,837, which earns 4.
+2. **Step it.** It shows 21,000, and its `safe_margin` is 237, which earns 175.
+3. **Claim last,** by the budget as it is after the step.
+
+**A step only goes forward,** since no correction may make a clock run backward. If a clock is far ahead,
+set its correction, and claim by another while that's fed in. A step that goes too far can't be taken
+back either, so be sure of your `majority` first.
+
+Each clock may be stepped once a day. A second step gets 409 `cannot_step`, and so does one whose
+correction is 0 or negative. A refused step changes nothing, and doesn't use up that day's.
 
 ## The host
 
@@ -144,6 +166,7 @@ gets 403 `hosting_key_needed`. Ask whoever runs the server. No other request nee
 | Player | `GET /games/ID/budget` | How wrong each of your clocks may be. It costs no allowance |
 | Player | `POST /games/ID/readings` | `{"from": "gannet"}` |
 | Player | `PATCH /games/ID/clocks/quartz` | `{"correction": -120, "trim": 300}`, or either one |
+| Player | `POST /games/ID/clocks/quartz/step` | No body. Puts in a positive correction at once |
 | Player | `PUT /games/ID/claim` | `{"clock": "quartz", "margin": 300}` |
 | Both | `GET /games/ID` | The day, when it ends, and the standings |
 | Both | `GET /games/ID/nights/1` | A night's report |
