@@ -3,7 +3,8 @@
 A timekeeping game for newcomers to running a time server, served as JSON over HTTP. Each player
 nurses three drifting clocks, spends a daily allowance on delayed readings from other islands, and
 scores each night by the narrowest true claim about the time. An error budget shows them what margin
-is safe to claim. The host may secretly spoil a clock.
+is safe to claim, and a clock that's far behind can be stepped forward. The host may secretly spoil a
+clock.
 
 [GUIDE.md](GUIDE.md) teaches the game and lists every request. The server also serves it at `/`.
 
@@ -31,8 +32,8 @@ With no hosting key set, this plays a first day, in which the host ends the day 
     send $ann PUT $game/claim "{\"clock\": \"quartz\", \"margin\": $safe}"
     send $hana POST $game/nights '{"day": 1}'
 
-It opens data from before there were budgets. Once a night has fallen, those earlier builds won't
-open it again, so take a backup if you may want to go back.
+It opens data from before there were budgets or steps. Once it has saved an island, those earlier builds
+won't open it again, so take a backup if you may want to go back.
 
 ### In public
 
@@ -66,7 +67,7 @@ The numbers are those of the rules in [NOTES.md](NOTES.md).
    the named island's claimed clock, corrected, with its margin. That an unspoiled lighthouse is
    right is only tested.
 3. **No correction makes a clock run backward.** Whatever its correction, trim and fault, a running
-   clock keeps within 1% of the true pace. No route or job sets a saved clock back.
+   clock keeps within 1% of the true pace. No route or job sets a saved clock back, even by a step.
 4. **If most of the islands that a player asked were right, the `majority` that they're shown holds
    the true time.** An island counts once, however often it was asked, and is right if all of its
    readings were. More than half of the islands gave a reading that holds each end of `majority`.
@@ -97,14 +98,20 @@ The numbers are those of the rules in [NOTES.md](NOTES.md).
 9. **When a hosting key is set, no route or job makes a new game without it.** Only `POST /games` makes
    one, and only after a `Hosting-Key` header has matched the key byte for byte. Reading the key from
    `HOSTING_KEY` is only tested. The proof wouldn't notice a saved game being copied under a new id.
-10. **A claim of a clock's `safe_margin` hits,** if that clock isn't adjusted again that day, isn't
-    spoiled, and any `majority` that was shown with it holds the true time. On the same terms the
+10. **A claim of a clock's `safe_margin` hits,** if that clock isn't adjusted or stepped later that day,
+    isn't spoiled, and any `majority` that was shown with it holds the true time. On the same terms the
     clock isn't suspect, and its reported error is within `error`. A clock's real bias is always
     within `bias`, and an unspoiled clock's `holdover` always holds the true time.
 11. **Each field of a budget is the guide's sum,** and is null just when the guide says. It's made of
     what the player's island shows, and of each clock's `bias` and `holdover`. Those start as on a
     first day, and no route or job changes them by day. Each night sets them by the guide's sums, from
     its report and from what the island showed before and after it.
+12. **A step leaves a clock's face plus its correction the same,** and its correction at 0. What its
+    island tells others doesn't change. No route or job moves a face by day in any other way.
+13. **A step changes only the clock that was named,** and nothing else of that island or any other. The
+    clock keeps its trim, age, bias, fault and holdover. **No face moves twice between two nights.** An
+    island refuses to step one of its clocks just when that has been stepped already, or its correction
+    isn't positive, and is then left as it was. That a night renews the step is only tested.
 
 **Deleting is done in small steps,** of at most 500 outcomes, and a deleted game stays in the queue
 until it has none left. That those steps succeed when memory is full is only tested.
@@ -119,7 +126,7 @@ until it has none left. That those steps succeed when memory is full is only tes
   listed field other than the two in rule 11. For a fault, its proof of `GET /games/ID` starts from
   the islands that were found. It leaves out `GET /games`, the writes' replies and refusals, and timing.
 - Rules 5 and 10, and that a host keeps no island, are proved of a server that started empty. That a
-  game from before there were budgets opens and carries on is only tested.
+  game from before there were budgets or steps opens and carries on is only tested.
 - The sums in rule 11 are in src/by_hand.stet and src/budget.stet. They share the table of clocks with
   the code, and a test compares that with the guide's.
 
@@ -146,6 +153,7 @@ time, and lets just one read the hosting key. The compiler checks that.
 - That a fair request is accepted, and that a spoil or a correction reaches the clock that it names.
 - That a budget is refused after the last night, and that following it scores well. Another test works
   out each budget by hand from the player's other replies, and compares it with what's sent.
+- The status and message that a refused step gets, and that a repeat of a step gets the same reply.
 - How clocks drift with age and temperature, beyond keeping within their budgets.
 - Nightfall by the wall clock, and that nothing is lost or done twice after a crash or when requests
   come at once.
