@@ -57,7 +57,8 @@ The key doesn't protect against:
 
 ## What's proved
 
-The numbers are those of the rules in [NOTES.md](NOTES.md).
+The numbers are those of the rules in [NOTES.md](NOTES.md). "Where the proofs stop", below, has the gaps
+that several of them share.
 
 1. **A miss scores below any hit,** on any night, and a narrower hit never scores less than a wider
    one. The range that's scored is the claimed clock's face at nightfall, give or take the margin.
@@ -70,13 +71,12 @@ The numbers are those of the rules in [NOTES.md](NOTES.md).
    clock keeps within 1% of the true pace. No route or job sets a saved clock back, even by a step.
 4. **If most of the islands that a player asked were right, the `majority` that they're shown holds
    the true time.** An island counts once, however often it was asked, and is right if all of its
-   readings were. More than half of the islands gave a reading that holds each end of `majority`.
-   `best` covers every tick that as many islands were right about as the `votes` that are shown.
-   `places` are in order and don't touch, and hold just the ticks that have those votes. `outvoted`
-   is only tested.
+   readings were. Most of the islands gave a reading that holds each end of `majority`. `places` are
+   just the ticks that have the `votes` shown, in order and not touching. If each island was asked
+   once, no tick has more votes, and `best` covers every place. `outvoted` is only tested.
 5. **No island ever has more readings than its game's allowance,** and only a night renews that.
    Every reading that's sent counts against it, and an island is refused for its allowance just when
-   it has had it all. The allowance is an island's, so someone with two accounts gets two.
+   it has had it all.
 6. **A night scores every island of its game, against that game's own true time at nightfall,**
    whichever route or job makes it fall. Nothing but a night moves the true time or a score. Nights
    fall one at a time, and an outcome never changes, though it's deleted with its island.
@@ -90,28 +90,28 @@ The numbers are those of the rules in [NOTES.md](NOTES.md).
    keeper and its claim alone. Only its keeper adds or removes it, unless its host deletes the whole
    game. A host keeps no island in their own game.
 
-   **Only the host orders a spoil.** It's for an island that's in the game, and goes if that does.
+   **Only the host orders a spoil.** It names an island of the game, and is called off if that island
+   is removed. That it reaches just the clock that it names, for just one day, is only tested.
 8. **A suggested correction sets the clock to a time that more than half of the islands that were
-   asked allow,** each by its narrowest reading. It's the middle of `best`, and it's suggested just
-   when that tick has the `votes` that are shown, they're a majority, and the correction is within
-   its limit.
+   asked allow,** each by its narrowest reading. That time is the middle of `best`. There's a suggestion
+   just when that tick has the `votes` shown, they're a majority, and the correction is within its limit.
 9. **When a hosting key is set, no route or job makes a new game without it.** Only `POST /games` makes
    one, and only after a `Hosting-Key` header has matched the key byte for byte. Reading the key from
    `HOSTING_KEY` is only tested. The proof wouldn't notice a saved game being copied under a new id.
 10. **A claim of a clock's `safe_margin` hits,** if that clock isn't adjusted or stepped later that day,
     isn't spoiled, and any `majority` that was shown with it holds the true time. On the same terms the
-    clock isn't suspect, and its reported error is within `error`. A clock's real bias is always
-    within `bias`, and an unspoiled clock's `holdover` always holds the true time.
-11. **Each field of a budget is the guide's sum,** and is null just when the guide says. It's made of
-    what the player's island shows, and of each clock's `bias` and `holdover`. Those start as on a
-    first day, and no route or job changes them by day. Each night sets them by the guide's sums, from
-    its report and from what the island showed before and after it.
+    clock isn't suspect, and its error at nightfall is within the budget's `error`. A clock's real bias
+    is always within `bias`, and an unspoiled clock's `holdover` always holds the true time.
+11. **Each field of a budget is the guide's sum,** and is null just when the guide says. The sums use only
+    the forecast, `majority`, each clock's face, age, correction and trim, and each night's results. A
+    new clock has the table's `bias` and no `holdover`, and only a night changes those. That the player
+    was shown all of these numbers is only tested.
 12. **A step leaves a clock's face plus its correction the same,** and its correction at 0. What its
     island tells others doesn't change. No route or job moves a face by day in any other way.
 13. **A step changes only the clock that was named,** and nothing else of that island or any other. The
-    clock keeps its trim, age, bias, fault and holdover. **No face moves twice between two nights.** An
-    island refuses to step one of its clocks just when that has been stepped already, or its correction
-    isn't positive, and is then left as it was. That a night renews the step is only tested.
+    clock keeps its trim, age, bias, fault and holdover. **No clock is stepped twice in a day.** A clock
+    refuses a step just when it has been stepped already, or its correction isn't positive, and then
+    nothing changes. That it can be stepped again the next day is only tested.
 
 **Deleting is done in small steps,** of at most 500 outcomes, and a deleted game stays in the queue
 until it has none left. That those steps succeed when memory is full is only tested.
@@ -120,11 +120,17 @@ until it has none left. That those steps succeed when memory is full is only tes
 
 - They cover the calls that return, and take the store's word for what its tables do. Signing in,
   a handler's passing on the real caller, and writing a reply as JSON are only tested.
-- The proof of secrecy is in src/secrecy.stet, which lists what may be known. Clocks' faces are on that
-  list, and are meant to be clues. What's left of a large correction also gives the true time, to
-  within 2,000 ticks. The proof wouldn't notice a secret that was copied into an outcome, or into a
-  listed field other than the two in rule 11. For a fault, its proof of `GET /games/ID` starts from
-  the islands that were found. It leaves out `GET /games`, the writes' replies and refusals, and timing.
+- **They're about what's saved.** It's only tested that a claim, correction, trim or spoil is saved as it
+  was sent, and that an accepted step is saved. It's also only tested that an island shows each clock's
+  saved `age`, `correction` and `trim`, and a report its `error`, `rate` and `spoiled_by`.
+- **They're about accounts, not people.** Someone with two accounts gets two allowances and two votes.
+  A host can play in their own game from a second account, knowing the spoil.
+- **Rule 7 allows clues.** A clock's face is meant to be one, and what's left of a large correction gives
+  the true time to within 2,000 ticks. src/secrecy.stet lists the fields that may be known. The proof
+  wouldn't notice a secret being copied into one of those, other than `bias` and `holdover`, or into a
+  night's results.
+- Rule 7's proof of secrecy leaves out `GET /games`, the replies and refusals of writes, and timing. For a
+  clock's fault, it also leaves out how `GET /games/ID` looks up the game's islands.
 - Rules 5 and 10, and that a host keeps no island, are proved of a server that started empty. That a
   game from before there were budgets or steps opens and carries on is only tested.
 - The sums in rule 11 are in src/by_hand.stet and src/budget.stet. They share the table of clocks with
@@ -150,7 +156,7 @@ time, and lets just one read the hosting key. The compiler checks that.
   player is sent, and another that the true time can't be worked out from last night's.
 - That a short hosting key stops the server, that no other request needs the key, and that it's in no
   reply, log or saved data.
-- That a fair request is accepted, and that a spoil or a correction reaches the clock that it names.
+- That a fair request is accepted.
 - That a budget is refused after the last night, and that following it scores well. Another test works
   out each budget by hand from the player's other replies, and compares it with what's sent.
 - The status and message that a refused step gets, and that a repeat of a step gets the same reply.
