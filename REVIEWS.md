@@ -54,3 +54,55 @@ these jobs are only tested.
 - A night's report showed the wrong `error` and `rate` for each clock, and hid a negative `spoiled_by`.
 - An island showed the wrong `age`, and its `correction` and `trim` swapped.
 - A spoil that was ordered for one island gave a fault to the others too.
+
+## 2027-01-07, a second look at the same code (00e7092)
+
+**No bug found.** This review looked where the one above didn't: at accounts, at leaving, and at the
+machine that the server runs on. It didn't go over what's called proved again.
+
+### What was tried
+
+All of this was on the built server, but for the last line, which was in scratch tests.
+
+- Fifty-one sign-ups and logins at once from one address, some with typos. Odd account names and
+  passwords, a token that was logged out, and a password guesser behind a proxy, who locked nobody out.
+- Deleting an account while it joined, hosted, was read and was spoiled, and as night fell, 150 times
+  with 15 kills. No island, game, spoil or row of that night's report was left behind.
+- Twenty joins at once at the limit of 500 islands, and then deleting that account.
+- Servers of 128 and 256 MB, filled with games until a night was refused, and restarted. Logging in,
+  deleting a game, and deleting a player who had 132 of the largest games all worked.
+- 800 nights of spoils from 300 to 1,500 on the claimed clock, with six lighthouse readings a day. Each
+  time the clock was suspect, or its safe margin hit.
+- Data from d849d38 and 4e2a231, and going back to those builds, which is as README.md says. A data
+  folder reached through a link opened, and a file with one bit flipped was refused at the start.
+- A full disk across several nightfalls, which cost one night, a power cut, and a wrong wall clock.
+
+### For the owner to decide
+
+1. **A wrong password deletes an account, for ten minutes after logging in.** A host logged in, and sent
+   `DELETE /me` with `{"password": "not my password"}`. It got 204, and their game was gone for its
+   players. The ten minutes are deliberate in the code, but GUIDE.md says that leaving takes the
+   password, and no page mentions them.
+2. **A wall clock that's briefly ahead stalls a game.** With days of an hour, the machine's date was 20
+   days ahead for two minutes. A night fell at once, and day 2 was set to end 20 days later. It was still
+   day 2 after 48 hours of the right date. Ending that day by hand mended it, which each host has to do.
+3. **A claim that's just too late is scored the next night.** A player read their `safe_margin`, the host
+   ended the day, and the claim got 200. Left to stand, 35 of 100 such claims missed. NOTES.md allows it,
+   and the reply shows the new `day`, but a player can't say which day they mean, as a host can.
+4. **Asking again doesn't replace a vote that's out of date.** Two neighbors were 2,000 ticks off with
+   margins of 100, then put that right with margins of 200, and were asked again. Their old answers still
+   outvoted `gannet`, and the `safe_margin` of 244 missed. NOTES.md says that the narrowest reading votes.
+5. **Throwaway accounts give the true time, and leave no trace in the game.** In two seconds, 300 accounts
+   joined, looked at their new clocks and left. Those faces put sunset in a range 33 ticks wide, with no
+   reading, where one from `gannet` is at least 80. None of the islands was in that night's report.
+6. **`/healthz` says `ok` while nothing can be saved.** With the data folder replaced under the server,
+   every write got 503 for the 70 seconds that it was watched. It says `ok` on a full disk too. And when a
+   backup was copied over the open files, six more nights got 201, and then the server wouldn't restart.
+   README.md says to take a backup, but not how to take or restore one.
+7. **A repeat of a step doesn't always get the same reply,** as the ticket's case 5 has it. With memory over
+   half full and 12 readings on the island, it got 409 `already_done`. With 6 it got the same 200. That's
+   the server library's way of saving memory, and its message says what happened.
+8. **Finished games can shut a player out.** With 500 islands, 495 of them in finished games, a player got
+   "You keep too many islands." They can't leave any, other than by deleting their account.
+9. **A hosting key that ends in a line break or a space starts a server where nobody can host.** Wrong
+   keys aren't slowed either: 5,000 were answered in 0.4 seconds. README.md warns of both.
