@@ -1082,6 +1082,26 @@ test "an old session needs the password to delete the account" with scenarios {
   })
 }
 
+fn leave(member: TestClient, password: Str) -> Reply {
+  member.call("DELETE", "/me", json.object().put("password", password).finish())
+}
+
+test "a session that has just begun needs the password to delete the account too" with scenarios {
+  with_server(() => {
+    class = start_game(sign_up("hana"))
+    ann = class.new_player("ann")
+    hana = if each(false, true) { log_in("hana") } else { class.host }
+    expect leave(hana, "not my password").status() == 403
+    expect hana.delete("/me").status() == 403
+    wait(1m)
+    expect hana.get(class.path).status() == 200 and ann.get(class.path).status() == 200
+
+    expect leave(hana, "hana password").status() == 204
+    wait(1m)
+    expect hana.get(class.path).status() == 401 and ann.get(class.path).status() == 404
+  })
+}
+
 // A customer is a game, with its host and a player. The next two tests find each route by
 // themselves.
 fn set_up_customer(name: Str) -> Customer {
