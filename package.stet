@@ -14,4 +14,5 @@ limits src/main.stet
   only src/playing may use src/game.Game.new_island
   only src/nights may use src/state.State.end_day
   only src/hosting_key may use settings.Secret.expose
+  only src/accounts may use members.remove_account
   nobody may use saved_state.Tx.skip_proof

@@ -23,6 +23,9 @@ import ./watching
 // A game is only ever made by `start_game`, once the hosting key has admitted the request.
 claim before game.Game.new(_, _, _, _) inside hosting.start_game { HostingKey.admits returned true }
 
+// No session is new enough to delete its account without the password.
+claim before members.delete_account(_, _, _, _, password_grace) { password_grace == 0s }
+
 const guide: Str = embed "../GUIDE.md"
 
 fn add_routes(edit router: http.Router<Text>) {

@@ -7,7 +7,8 @@ import server/rules
 import server/two_worlds
 import server/scenarios {
   Reply, TestClient, anonymous, as_user, becomes_true, checkpoint, close, connect_to,
-  count_writes_containing, day, kill, main_host, run_command, start, stored_rows, wait, write_bytes,
+  count_writes_containing, day, kill, main_host, move_clock, run_command, start, stored_rows, wait,
+  write_bytes,
 }
 import ./clocks
 import ./game { Game }
@@ -1099,6 +1100,24 @@ test "a session that has just begun needs the password to delete the account too
     expect leave(hana, "hana password").status() == 204
     wait(1m)
     expect hana.get(class.path).status() == 401 and ann.get(class.path).status() == 404
+  })
+}
+
+// A session's age is negative if the machine's date has been set back.
+type SessionMinutes = Int where -20 <= it <= 20
+
+test "nothing but its password will delete the account" (guess: Text, age: SessionMinutes)
+    with scenarios {
+  with_server(() => {
+    hana = sign_up("hana")
+    move_clock(age * 1m)
+    for body in ["", `{}`, `{"password":null}`] {
+      expect hana.call("DELETE", "/me", body).status() == 403
+    }
+
+    is_right = guess == "hana password"
+    expect leave(hana, guess).status() == if is_right { 204 } else { 403 }
+    expect hana.get("/games").status() == if is_right { 401 } else { 200 }
   })
 }
 
