@@ -158,7 +158,7 @@ gets 403 `hosting_key_needed`. Ask whoever runs the server. No other request nee
 |-|-|-|
 | Anyone | `GET /` | This guide |
 | Anyone | `POST /join`, `POST /login` | `{"name": "ann", "password": "a long password"}` |
-| Member | `POST /logout`, `DELETE /me` | To leave, `{"password": "a long password"}` |
+| Member | `POST /logout`, `DELETE /me` | To leave, `{"password": "a long password"}`. A wrong or missing one gets 403 |
 | Member | `POST /games` | `{"title": "Spring class", "nights": 14, "allowance": 6, "day_seconds": 86400}`, of which only the title is needed |
 | Member | `GET /games` | The games that you host or play |
 | Member | `POST /islands` | `{"invitation": "from the host", "name": "skye"}` |

@@ -28,6 +28,7 @@
 12. A step never changes the time that my clock is set to: its face plus its correction is the same
     before and after.
 13. A step changes only the clock that I named, and no clock is stepped twice in a day.
+14. Nobody deletes an account without its password.
 
 ## Other rules that a user would notice
 

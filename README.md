@@ -112,6 +112,8 @@ that several of them share.
     clock keeps its trim, age, bias, fault and holdover. **No clock is stepped twice in a day.** A clock
     refuses a step just when it has been stepped already, or its correction isn't positive, and then
     nothing changes. That it can be stepped again the next day is only tested.
+14. **The server library is always told to ask for the password** when it deletes an account, however new
+    the session. That it then refuses a wrong or missing one, and deletes nothing, is only tested.
 
 **Deleting is done in small steps,** of at most 500 outcomes, and a deleted game stays in the queue
 until it has none left. That those steps succeed when memory is full is only tested.
@@ -146,7 +148,7 @@ The limits on games and players are only checked in that way. The job that ends 
 time is up, on every call.
 
 package.stet limits which modules may read a clock's fault, or call what would give away the true
-time, and lets just one read the hosting key. The compiler checks that.
+time, and lets just one read the hosting key, and one remove an account. The compiler checks that.
 
 ## What's only tested
 

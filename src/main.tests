@@ -26,6 +26,10 @@ fn log_in(name: Str) -> TestClient {
     .with_login(anonymous().post("/login", "name={name}&password={name}+password", :form))
 }
 
+fn leave(member: TestClient, password: Str) -> Reply {
+  member.call("DELETE", "/me", json.object().put("password", password).finish())
+}
+
 // A game, with the path that its routes begin with.
 data Class { host: TestClient, path: Text, invitation: Text }
 
@@ -824,7 +828,7 @@ test "a spoil doesn't pass to a newcomer who takes the name of a player who left
     class = start_game(sign_up("hana"))
     ann = class.new_player("ann")
     expect class.host.put("{class.path}/spoil", anns_quartz).status() == 200
-    expect ann.delete("/me").status() == 204
+    expect leave(ann, "ann password").status() == 204
     wait(1m)
     expect class.join(sign_up("bo"), "ann").status() == 201
     plan = class.host.get("{class.path}/spoil")
@@ -948,7 +952,7 @@ test "nothing but the clocks tells anyone the true time before nightfall" with s
     )
 
     // Cy's new clocks show that the worlds differ. He leaves before Ann can ask him.
-    expect class.join(cy, "cy").status() == 201 and cy.delete("/me").status() == 204
+    expect class.join(cy, "cy").status() == 201 and leave(cy, "cy password").status() == 204
     wait(1m)
     _ = class.ask(ann, "gannet")
     _ = ann.put("{class.path}/claim", `{"clock":"quartz","margin":9}`)
@@ -1083,10 +1087,6 @@ test "an old session needs the password to delete the account" with scenarios {
   })
 }
 
-fn leave(member: TestClient, password: Str) -> Reply {
-  member.call("DELETE", "/me", json.object().put("password", password).finish())
-}
-
 test "a session that has just begun needs the password to delete the account too" with scenarios {
   with_server(() => {
     class = start_game(sign_up("hana"))
@@ -1144,6 +1144,14 @@ fn set_up_customer(name: Str) -> Customer {
   _ = player.patch("{class.path}/clocks/quartz", `{"correction":-5,"trim":3}`)
   for kind in ["pendulum", "chronometer"] { _ = class.correct(player, kind, 7) }
   _ = class.step(player, "pendulum")
+
+  // The tests copy the requests that they see, so these show them how the host and player can
+  // leave.
+  for password in ["{name} password", "{name}-player password"] {
+    twin = json.object().put("name", "{name}-twin").put("password", password).finish()
+    _ = leave(as_user("{name}-twin").with_login(anonymous().post("/join", twin)), password)
+  }
+
   Customer {
     people: [host, player],
     refused: [

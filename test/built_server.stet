@@ -10,6 +10,8 @@ pub const player_count = 50
 pub const allowance = 50
 pub const nights = 365
 
+pub const password = "a long password"
+
 data Joined is Json { token: Text }
 data Started is Json { id: Text, invitation: Text }
 
@@ -31,7 +33,7 @@ pub fn start(take variables: List<exec.EnvVar> = []) -> exec.Child {
 pub fn sign_up(name: Str) -> web.Client {
   url = settings.url("URL") else panic("URL isn't set")
   var client = web.Client { site: web.site(url) }
-  login = json.object().put("name", name).put("password", "a long password").finish()
+  login = json.object().put("name", name).put("password", password).finish()
   token = client.post_json<Joined>("/join", login).token
   client.auth = web.bearer_from_secret(copy token, url)
   client

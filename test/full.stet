@@ -5,7 +5,7 @@ import exec
 import json
 import tasks
 import web
-import ./built_server { nights, player_count, sign_up, start, start_game }
+import ./built_server { nights, password, player_count, sign_up, start, start_game }
 
 // Plays the largest game to its end, and returns its id.
 fn play_game(host: web.Client, players: [web.Client]) -> Text {
@@ -25,6 +25,11 @@ fn fill_memory(host: web.Client, players: [web.Client]) {
 
 fn delete(member: web.Client, path: Url) {
   _ = member.request(path, web.Request { method: "DELETE" })
+}
+
+fn leave(member: web.Client) {
+  body = json.object().put("password", password).finish()
+  _ = member.request("/me", web.Request { method: "DELETE", body: :json(body) })
 }
 
 fn is_gone(player: web.Client, id: Str) -> Bool {
@@ -60,7 +65,7 @@ fn main() {
   if not becomes_true(() => can_play(hana, players)) { panic("deleting a game made no room") }
 
   fill_memory(hana, players)
-  delete(ivo, "/me")
+  leave(ivo)
   if not becomes_true(() => is_gone(players[0], ivos)) { panic("a host who left still has a game") }
   if not becomes_true(() => can_play(hana, players)) { panic("a host's leaving made no room") }
   _ = exec.stop(server, :kill, 0s)
