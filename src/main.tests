@@ -349,6 +349,25 @@ test "a step with no correction, or a negative one, is refused and costs nothing
   })
 }
 
+test "two liars can't talk a player into a step that would ruin their clock" with scenarios {
+  with_server(() => {
+    class = start_game(sign_up("hana"))
+    ann = class.new_player("ann")
+    if each(false, true) { _ = class.end_day(1) }
+    for name in ["bo", "cy"] {
+      _ = class.correct(class.new_player(name), "quartz", 10_000_000)
+    }
+
+    for name in ["bo", "cy", "gannet"] { _ = class.ask(ann, name) }
+    suggested = ann.get("{class.path}/island").int_at("clocks.1.suggested_correction")
+
+    before = class.correct(ann, "quartz", suggested)
+    expect before.int_at("clocks.1.correction") > 9_900_000
+    expect cannot_step(class.step(ann, "quartz"), "5,400")
+    expect ann.get("{class.path}/island").body == before.body
+  })
+}
+
 test "each clock is stepped once a day, even after a restart" with scenarios {
   with_server(() => {
     class = start_game(sign_up("hana"))
