@@ -173,6 +173,28 @@ test "a safe margin that's claimed after a step hits, however wild the step" {
   }
 }
 
+type NightsAway = Int where 0 <= it <= 30
+
+// An evening and the shortest night feed in 42,300 ticks.
+test "no step puts a clock further ahead of the true time than a day's correction can undo" (
+  away: NightsAway,
+  rate: Fault,
+  trim: clocks.Trim,
+  correction: clocks.Correction,
+) {
+  var sea = Sea(max_nights)
+  kind = each(Kind.pendulum, :quartz, :chronometer)
+  sea.skye().adjust(kind, none, trim)
+  for _ in 0..away {
+    sea.game.order_spoil(Spoil { island: "skye", clock: kind, rate })
+    _ = sea.end_day()
+  }
+
+  sea.skye().adjust(kind, correction, none)
+  sea.skye().step(kind) catch clocks.CannotStep(_) { return }
+  expect sea.skye().clock(kind).face - sea.game.true_time <= 42_300
+}
+
 test "a large spoil makes just its clock suspect, for just that day" {
   var sea = Sea(4)
   _ = sea.end_day()

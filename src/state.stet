@@ -344,6 +344,7 @@ pub State is saved_state.Stored {
       proved require true_time_stands_by_day(before, after)
       proved require clocks_stand_by_day(before, after)
       proved require only_a_step_moves_a_face_by_day(before, after)
+      proved require no_face_leaps_by_day(before, after)
       proved require islands_start_new(before, after)
     }
   }
@@ -419,6 +420,19 @@ spec fn only_a_step_moves_a_face_by_day(before: State, after: State) -> Bool {
         and after.games.row(key.0)?.nights_scored == before.games.row(key.0)?.nights_scored
         and now.clocks.get(at)?.face != was.clocks.get(at)?.face {
       now.is_step_of(was, at) and after.islands.differs_only_at(before.islands, key)
+    }
+  }
+}
+
+// A face can't be set back, so by day it goes no further than an evening's correction can undo:
+// 5,400 ticks past its holdover, or past where it was if it has none.
+spec fn no_face_leaps_by_day(before: State, after: State) -> Bool {
+  every key: (Text, Text), at: Int {
+    if before.islands.row(key)?.clocks.get(at) is some(was)
+        and after.islands.row(key)?.clocks.get(at) is some(now)
+        and after.games.row(key.0)?.nights_scored == before.games.row(key.0)?.nights_scored
+        and now.face != was.face {
+      now.face <= (was.holdover?.latest else was.face) + 5_400
     }
   }
 }
