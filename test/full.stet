@@ -17,10 +17,15 @@ fn play_game(host: web.Client, players: [web.Client]) -> Text {
   id
 }
 
-fn fill_memory(host: web.Client, players: [web.Client]) {
+fn play_until_full(host: web.Client, players: [web.Client]) {
   loop {
     _ = play_game(host, players) catch error.Error { code: "507", .. } { return }
   }
+}
+
+// That takes more games than one member may host.
+fn fill_memory(hosts: [web.Client], players: [web.Client]) {
+  tasks.each_index(hosts.size, i => play_until_full(hosts[i], players))
 }
 
 fn delete(member: web.Client, path: Url) {
@@ -52,19 +57,18 @@ fn becomes_true(condition: fn() -> Bool fails error.Error) -> Bool {
 }
 
 fn main() {
-  // Hashing a password takes more memory than the test leaves, so everyone signs up first.
-  var server = start()
+  // Leaving takes a password, and with less than this the server keeps no room to check one.
+  server = start([exec.EnvVar { name: "STET_MEMORY", value: "112M" }])
   (hana, ivo) = (sign_up("hana"), sign_up("ivo"))
+  hosts = List.filled_by(4, i => sign_up("host-{i}"))
   players = List.filled_by(player_count, i => sign_up("player-{i}"))
-  _ = exec.stop(server, :kill, 0s)
-  server = start([exec.EnvVar { name: "STET_MEMORY", value: "48M" }])
 
   (hanas, ivos) = (play_game(hana, players), play_game(ivo, players))
-  fill_memory(hana, players)
+  fill_memory(hosts, players)
   delete(hana, "/games/{hanas}")
   if not becomes_true(() => can_play(hana, players)) { panic("deleting a game made no room") }
 
-  fill_memory(hana, players)
+  fill_memory(hosts, players)
   leave(ivo)
   if not becomes_true(() => is_gone(players[0], ivos)) { panic("a host who left still has a game") }
   if not becomes_true(() => can_play(hana, players)) { panic("a host's leaving made no room") }
