@@ -123,19 +123,25 @@ moves by that much and the `correction` becomes 0. It costs no allowance, and do
 clock drifts, its `bias` or `holdover`, or what your island tells others.
 
 **A step is worth taking when a clock is more than 5,400 ticks behind,** as it may be after time away.
-A smaller correction is in by nightfall anyway. Say that it's your first day, the forecast is 20, your
-quartz shows 1000, and `best` and `majority` are 20,900 to 21,100.
+A smaller correction is in by nightfall anyway. Say that you're back after 12 nights, and your pendulum
+has lost about 1,700 ticks a day. It shows 1,036,780,000, and its `holdover` is 1,036,799,487 to
+1,036,800,537. Your readings agree with that: `best` and `majority` are 1,036,799,900 to 1,036,800,100.
 
-1. **Set its `suggested_correction`,** which is 20,000. Its `safe_margin` is still 14,837, which earns 4.
-2. **Step it.** It shows 21,000, and its `safe_margin` is 237, which earns 175.
+1. **Set its `suggested_trim` and its `suggested_correction`,** which is 20,000. Its `rate` is now -560
+   to 560, but its `safe_margin` is still 14,770, which earns 4.
+2. **Step it.** It shows 1,036,800,000, and its `safe_margin` is 170, which earns 228.
 3. **Claim last,** by the budget as it is after the step.
 
 **A step only goes forward,** since no correction may make a clock run backward. If a clock is far ahead,
-set its correction, and claim by another while that's fed in. A step that goes too far can't be taken
-back either, so be sure of your `majority` first.
+set its correction, and claim by another while that's fed in.
 
-Each clock may be stepped once a day. A second step gets 409 `cannot_step`, and so does one whose
-correction is 0 or negative. A refused step changes nothing, and doesn't use up that day's.
+**A step can't be taken back, so it can't go far past the clock's own `holdover`.** It may put the face
+at most 5,400 ticks past the late end of that, whatever your readings say. If the clock has no `holdover`,
+as on your first day, the step may be at most 5,400. A correction of any size can still be fed in.
+
+Each clock may be stepped once a day. A second step gets 409 `cannot_step`, and so does one that would go
+too far, or whose correction is 0 or negative. A refused step changes nothing, and doesn't use up that
+day's.
 
 ## The host
 

@@ -1,13 +1,5 @@
 # Notes
 
-## Open questions about the spec
-
-- **May a clock that's ahead be stepped back?** For now, no: a step of a negative correction gets 409
-  `cannot_step`, and the correction is still fed in. The ticket for steps says that "the face moves by
-  the correction", and all of its cases go forward. But SPEC.md and rule 3 say that no correction makes
-  a clock run backward, and the ticket doesn't lift that. So a player whose clock is far ahead still has
-  to wait for it. Stepping back would take an exception in both.
-
 ## Rules that must always hold
 
 1. A range that misses the true time always scores below one that contains it.
@@ -29,6 +21,8 @@
     before and after.
 13. A step changes only the clock that I named, and no clock is stepped twice in a day.
 14. Nobody deletes an account without its password.
+15. No step puts a clock more than 5,400 ticks past its `holdover`, or, if it has none, past the face
+    that it had.
 
 ## Other rules that a user would notice
 

@@ -35,6 +35,9 @@ With no hosting key set, this plays a first day, in which the host ends the day 
 It opens data from before there were budgets or steps. Once it has saved an island, those earlier builds
 won't open it again, so take a backup if you may want to go back.
 
+If you limit its memory with `STET_MEMORY`, give it at least `112M`. With less, a full server has no room to
+check a password, so logging in or deleting an account may get 503 until a game is deleted.
+
 ### In public
 
 **Set `HOSTING_KEY` on a public server.** Without it, anyone who signs up can start games until memory
@@ -110,10 +113,13 @@ that several of them share.
     island tells others doesn't change. No route or job moves a face by day in any other way.
 13. **A step changes only the clock that was named,** and nothing else of that island or any other. The
     clock keeps its trim, age, bias, fault and holdover. **No clock is stepped twice in a day.** A clock
-    refuses a step just when it has been stepped already, or its correction isn't positive, and then
-    nothing changes. That it can be stepped again the next day is only tested.
+    refuses a step just when it has been stepped already, its correction isn't positive, or the step would
+    break rule 15, and then nothing changes. That it can be stepped again the next day is only tested.
 14. **The server library is always told to ask for the password** when it deletes an account, however new
     the session. That it then refuses a wrong or missing one, and deletes nothing, is only tested.
+15. **By day, no route or job puts a face more than 5,400 ticks past the late end of its `holdover`,** or
+    past the face that it had if it has none. That this leaves it within a day's correction of the true
+    time is only tested.
 
 **Deleting is done in small steps,** of at most 500 outcomes, and a deleted game stays in the queue
 until it has none left. That those steps succeed when memory is full is only tested.

@@ -29,6 +29,10 @@ fn quartz(island: Island, majority: Range? = none) -> ClockBudget {
   describe_clock(island.clock(:quartz), island.forecast, majority)
 }
 
+fn pendulum(island: Island, majority: Range) -> ClockBudget {
+  describe_clock(island.clock(:pendulum), island.forecast, majority)
+}
+
 test "on a first day, the budget is the guide's table" {
   island = new_island(forecast: 20)
   shown = island.clocks.map(clock => describe_clock(clock, island.forecast, none))
@@ -181,25 +185,36 @@ test "the fastest and slowest clocks reach the holdover's ends, on the longest o
   expect evening + length == if sign > 0 { holdover.earliest } else { holdover.latest }
 }
 
+// This is the guide's example.
 test "the error counts the whole of a correction once it's stepped" {
+  set_luck(Kind.pendulum.bias, -1_700)
   var island = new_island(forecast: 20)
-  majority = range(20_900, 21_100)
-  island.adjust(:quartz, 20_000, none)
-  expect quartz(island, majority).safe_margin == 14_837
+  for night in 0..12 {
+    length = if night < 11 { 75_600_000 } else { 75_599_238 }
+    _ = island.next_day(sunset: 762 + night * 86_400_000, length, forecast: 20)
+  }
 
-  island.step(:quartz)
-  expect island.clock(:quartz).face == 21_000 and island.clock(:quartz).correction == 0
-  expect quartz(island, majority).error == bounds(-237, 237)
-  expect quartz(island, majority).safe_margin == 237
+  majority = range(1_036_799_900, 1_036_800_100)
+  expect island.clock(:pendulum).face == 1_036_780_000
+  expect pendulum(island, majority).holdover == range(1_036_799_487, 1_036_800_537)
+  island.adjust(:pendulum, 20_000, pendulum(island, majority).suggested_trim)
+  expect pendulum(island, majority).rate == bounds(-560, 560)
+  expect pendulum(island, majority).safe_margin == 14_770
+
+  island.step(:pendulum)
+  expect island.clock(:pendulum).face == 1_036_800_000 and island.clock(:pendulum).correction == 0
+  expect pendulum(island, majority).error == bounds(-170, 170)
+  expect pendulum(island, majority).safe_margin == 170
 }
 
-// The quartz was stepped by 20,000 yesterday, and claimed with its safe margin.
+// The quartz was stepped by 5,400 yesterday, and claimed with its safe margin.
 fn day_after_step() -> Island {
   var island = new_island(forecast: 20, quartz_bias: -400)
-  island.adjust(:quartz, 20_000, none)
+  island.adjust(:quartz, 5_400, none)
   island.step(:quartz)
+  expect island.clock(:quartz).face == 6_400
   island.make_claim(Claim { clock: :quartz, margin: 237 })
-  expect island.next_day(sunset: 21_000, length: 75_599_392, forecast: 20) == (-400, -50)
+  expect island.next_day(sunset: 6_400, length: 75_613_993, forecast: 20) == (-400, -50)
   island
 }
 
@@ -208,6 +223,20 @@ test "a stepped clock hits that night, and its step isn't taken for drift" {
   expect island.score == 175 and island.clock(:quartz).face == 86_420_000
   expect quartz(island).bias == bounds(-700, -100)
   expect quartz(island).holdover == range(86_419_864, 86_420_938)
+}
+
+test "a step that's too far past the holdover changes nothing, and doesn't use up the day's" {
+  var island = day_after_step()
+  for too_far in [10_000_000, 6_339] {
+    island.adjust(:quartz, too_far, none)
+    before = island
+    expect island.step(:quartz) fails clocks.CannotStep.past_holdover
+    expect island == before
+  }
+
+  island.adjust(:quartz, 6_338, none)
+  island.step(:quartz)
+  expect island.clock(:quartz).face == 86_426_338
 }
 
 test "a step that the evening would have fed in leaves the budget as it was" {

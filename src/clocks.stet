@@ -86,7 +86,10 @@ pub fn Timepiece.adjust(edit self, correction: Correction, trim: Trim) {
   @trim = trim
 }
 
-pub type CannotStep = already_stepped | no_correction | backward
+pub type CannotStep = already_stepped | no_correction | backward | past_holdover | no_holdover
+
+// A step can't be taken back, so it may overshoot by no more than an evening's correction can undo.
+const max_overshoot = 5_400
 
 // Whether it's `was` with all of its correction put in: it's set to the same time, it has used its
 // step, and nothing else has changed.
@@ -101,6 +104,11 @@ pub fn Timepiece.step(edit self) {
   if @was_stepped_today { fail CannotStep.already_stepped }
   if @correction == 0 { fail CannotStep.no_correction }
   if @correction < 0 { fail CannotStep.backward }
+  match @holdover {
+    some(own) => if @corrected_face() > own.latest + max_overshoot { fail CannotStep.past_holdover }
+    none => if @correction > max_overshoot { fail CannotStep.no_holdover }
+  }
+
   @face += @correction
   @correction = 0
   @was_stepped_today = true

@@ -157,13 +157,20 @@ test "a safe margin hits with no readings, however wildly the clocks are adjuste
 }
 
 test "a safe margin that's claimed after a step hits, however wild the step" {
-  var sea = Sea(max_nights)
+  var sea = Sea(max_nights), steps = 0
   _ = sea.end_day()
   while not sea.game.is_over() {
     for clock in sea.budget() {
-      sea.skye().adjust(clock.kind, 1 + Random.below(60_000), none)
-      sea.skye().step(clock.kind)
-      sea.skye().adjust(clock.kind, jitter(60_000), jitter(43_200))
+      holdover = clock.holdover else panic("a night has fallen")
+      room = holdover.latest + 5_400 - sea.skye().clock(clock.kind).face
+      if room > 0 {
+        sea.skye().adjust(clock.kind, min(1 + Random.below(60_000), room), none)
+        sea.skye().step(clock.kind)
+        steps += 1
+      }
+
+      // A clock that's too far ahead to step is drawn back.
+      sea.skye().adjust(clock.kind, min(room, 0) + jitter(60_000), jitter(43_200))
     }
 
     if sea.game.nights_scored % 2 == 0 { _ = sea.ask_lighthouses() }
@@ -171,6 +178,8 @@ test "a safe margin that's claimed after a step hits, however wild the step" {
     sea.claim_safely()
     expect sea.end_day().points > 0
   }
+
+  expect steps > max_nights
 }
 
 type NightsAway = Int where 0 <= it <= 30

@@ -124,7 +124,8 @@ pub spec fn Island.is_step_of(self, was: Island, at: Int) -> Bool {
 pub fn Island.step(edit self, kind: Kind) {
   claim if (old @clocks).find_where(one => one.kind == kind) is some(at) {
     named = (old @clocks)[at]
-    succeeds == (named.correction > 0 and not named.was_stepped_today)
+    is_near = named.face + named.correction <= (named.holdover?.latest else named.face) + 5_400
+    succeeds == (named.correction > 0 and is_near and not named.was_stepped_today)
       and if succeeds { @is_step_of(old self, at) }
   } else {
     fails

@@ -312,18 +312,18 @@ test "a step puts in one clock's correction, and leaves the rest of the island" 
     _ = class.ask(ann, "gannet")
     kinds = ["pendulum", "quartz", "chronometer"]
     for kind in kinds {
-      _ = ann.patch("{class.path}/clocks/{kind}", `{"correction":20000,"trim":40}`)
+      _ = ann.patch("{class.path}/clocks/{kind}", `{"correction":5000,"trim":40}`)
     }
 
     for at, kind in kinds {
       (before, clock) = (ann.get("{class.path}/island"), "clocks.{at}")
       expected = json.object()
         .put("kind", kind)
-        .put("face", before.int_at("{clock}.face") + 20_000)
+        .put("face", before.int_at("{clock}.face") + 5_000)
         .put("age", 0)
         .put("correction", 0)
         .put("trim", 40)
-        .put("suggested_correction", before.int_at("{clock}.suggested_correction") - 20_000)
+        .put("suggested_correction", before.int_at("{clock}.suggested_correction") - 5_000)
         .finish()
 
       stepped = class.step(ann, kind)
@@ -346,6 +346,55 @@ test "a step with no correction, or a negative one, is refused and costs nothing
 
     _ = class.correct(ann, "quartz", 450)
     expect class.step(ann, "quartz").status() == 200
+  })
+}
+
+test "on a player's first day, a step is at most 5,400 ticks" with scenarios {
+  with_server(() => {
+    class = start_game(sign_up("hana"))
+    for today in 1..each(1, 5) { _ = class.end_day(today) }
+    ann = class.new_player("ann")
+    before = class.correct(ann, "quartz", 5_401)
+    expect cannot_step(class.step(ann, "quartz"), "no holdover")
+    expect ann.get("{class.path}/island").body == before.body
+
+    face = class.correct(ann, "quartz", 5_400).int_at("clocks.1.face")
+    expect class.step(ann, "quartz").int_at("clocks.1.face") == face + 5_400
+  })
+}
+
+test "after that, a step ends at most 5,400 ticks past the holdover" with scenarios {
+  with_server(() => {
+    class = start_game(sign_up("hana"))
+    ann = class.new_player("ann")
+    _ = class.end_day(1)
+    furthest = ann.get("{class.path}/budget").int_at("clocks.1.holdover.latest") + 5_400
+    face = ann.get("{class.path}/island").int_at("clocks.1.face")
+    before = class.correct(ann, "quartz", furthest + 1 - face)
+    expect cannot_step(class.step(ann, "quartz"), "past its holdover")
+    expect ann.get("{class.path}/island").body == before.body
+
+    _ = class.correct(ann, "quartz", furthest - face)
+    expect class.step(ann, "quartz").int_at("clocks.1.face") == furthest
+  })
+}
+
+test "a clock that's far behind is stepped to the lighthouses' time, though it's suspect"
+    with scenarios {
+  with_server(() => {
+    class = start_game(sign_up("hana"))
+    ann = class.new_player("ann")
+    _ = ann.patch("{class.path}/clocks/quartz", `{"trim":-3800}`)
+    for today in 1..=9 { _ = class.end_day(today) }
+    _ = class.host.put("{class.path}/spoil", anns_quartz.replace("4000", "5000"))
+    _ = class.end_day(10)
+    for name in ["gannet", "petrel", "albatross"] { _ = class.ask(ann, name) }
+    expect ann.get("{class.path}/budget").json_at("clocks.1.is_suspect") == "true"
+
+    suggested = ann.get("{class.path}/island").int_at("clocks.1.suggested_correction")
+    face = class.correct(ann, "quartz", suggested).int_at("clocks.1.face")
+    expect suggested > 30_000
+    expect class.step(ann, "quartz").int_at("clocks.1.face") == face + suggested
   })
 }
 
@@ -382,7 +431,7 @@ test "each clock is stepped once a day, even after a restart" with scenarios {
     expect cannot_step(class.step(ann, "quartz"), "already been stepped")
     expect ann.get("{class.path}/island").body == before.body
 
-    _ = class.correct(ann, "pendulum", 7_000)
+    _ = class.correct(ann, "pendulum", 5_000)
     expect class.step(ann, "pendulum").status() == 200
     _ = class.end_day(1)
     _ = class.correct(ann, "quartz", 30)
@@ -412,9 +461,9 @@ test "a repeat of a step gets the same reply, and moves nothing" with scenarios 
     class = start_game(sign_up("hana"))
     ann = class.new_player("ann")
     retrier = ann.with_header("idempotency-key", "k")
-    face = class.correct(ann, "chronometer", 86_400_000).int_at("clocks.2.face")
+    face = class.correct(ann, "chronometer", 5_400).int_at("clocks.2.face")
     first = class.step(retrier, "chronometer")
-    expect first.int_at("clocks.2.face") == face + 86_400_000
+    expect first.int_at("clocks.2.face") == face + 5_400
 
     before = class.correct(ann, "chronometer", 30)
     repeat = class.step(retrier, "chronometer")
@@ -443,15 +492,19 @@ test "a step as night falls counts wholly for one day or the next" with scenario
   with_server(() => {
     class = start_game(sign_up("hana"))
     ann = class.new_player("ann")
-    _ = class.correct(ann, "quartz", 900_000)
+
+    // This leaves the quartz about 130,000 ticks behind.
+    _ = class.correct(ann, "quartz", -900_000)
+    for today in 1..=3 { _ = class.end_day(today) }
+    _ = class.correct(ann, "quartz", 120_000)
     replies = simulate(only: [], () => tasks.map_index(2, i => if i == 0 {
-      class.end_day(1)
+      class.end_day(4)
     } else {
       class.step(ann, "quartz")
     }))
 
-    was_in_time = replies[1].int_at("day") == 1
-    expect (replies[0].int_at("islands.1.clocks.1.error") > 890_000) == was_in_time
+    was_in_time = replies[1].int_at("day") == 4
+    expect (replies[0].int_at("islands.1.clocks.1.error") > -20_000) == was_in_time
     _ = class.correct(ann, "quartz", 30)
     expect class.step(ann, "quartz").status() == if was_in_time { 200 } else { 409 }
   })
@@ -462,7 +515,7 @@ test "a step doesn't change what an island tells its neighbors" with scenarios {
     class = start_game(sign_up("hana"))
     (ann, bo) = (class.new_player("ann"), class.new_player("bo"))
     _ = bo.put("{class.path}/claim", `{"clock":"pendulum","margin":100}`)
-    set_to = class.correct(bo, "pendulum", 9_000).int_at("clocks.0.face") + 9_000
+    set_to = class.correct(bo, "pendulum", 5_000).int_at("clocks.0.face") + 5_000
     before = class.ask(ann, "bo")
     expect class.step(bo, "pendulum").status() == 200
 
@@ -906,13 +959,13 @@ fn tamper(change: fn(edit State, edit saved_state.Tx)) {
   start([])
 }
 
-// Gives Ann's quartz a fault, by a night that takes no time.
+// Gives Ann's quartz a fault, by a night that takes no time and finds that clock right.
 fn plant_fault(rate: clocks.Fault) {
   tamper(
     (saved, tx) => for key in saved.islands.all().keys().filter(key => key.1 == "ann") {
       _ = saved.islands.update(key, island => {
         saved_state.act_as(edit tx, island.keeper else panic("Ann is a player"))
-        island.pass_night(0, 0, (:quartz, rate))
+        island.pass_night(island.clocks[1].face, 0, (:quartz, rate))
       })
     }
   )
@@ -1227,6 +1280,11 @@ fn Pencil.rate(self, island: Reply, clock: Str) -> (Int, Int) {
   (@bias.0 + known - @slack(), @bias.1 + known + @slack())
 }
 
+fn Pencil.allows_step(self, island: Reply, clock: Str) -> Bool {
+  most = if @holdover is some(own) { own.1 + 5_400 - island.int_at("{clock}.face") } else { 5_400 }
+  0 < island.int_at("{clock}.correction") <= most
+}
+
 fn evenings_share(island: Reply, clock: Str) -> Int {
   island.int_at("{clock}.correction").clamp(-5_400, 5_400)
 }
@@ -1316,8 +1374,8 @@ fn check_by_hand(class: Class, ann: TestClient, bo: TestClient, moves: [Move]) {
     }
 
     if move is :step(clock) {
-      may_step =
-        island.int_at("clocks.{Int(clock)}.correction") > 0 and not stepped_today.has(clock)
+      may_step = pencils[Int(clock)].allows_step(island, "clocks.{Int(clock)}")
+        and not stepped_today.has(clock)
       expect done.status() == if may_step { 200 } else { 409 }
       if may_step { stepped_today.push(clock) }
     } else {
@@ -1363,9 +1421,10 @@ test "so can one who steps a spoiled clock, and another whose correction is part
   with_server(() => {
     class = start_game(sign_up("hana"), roomy)
     (ann, bo) = (class.new_player("ann"), class.new_player("bo"))
-    first_day: List<Move> = [:spoil(:quartz, -5_000), :adjust(:pendulum, 900_000, 0), :night]
-    second_day: List<Move> = [:step(:pendulum), :adjust(:quartz, 4_400, 9), :step(:quartz)]
+    falling_behind: List<Move> = [:adjust(:pendulum, -900_000, -43_200), :night, :night]
+    third_day: List<Move> = [:spoil(:quartz, -5_000), :adjust(:pendulum, 150_000, 0), :night]
+    fourth_day: List<Move> = [:step(:pendulum), :adjust(:quartz, 4_400, 9), :step(:quartz)]
     after_that: List<Move> = [:ask(:gannet), :adjust(:quartz, 60_000, 0), :step(:quartz), :night]
-    check_by_hand(class, ann, bo, first_day + second_day + after_that + after_that)
+    check_by_hand(class, ann, bo, falling_behind + third_day + fourth_day + after_that + after_that)
   })
 }

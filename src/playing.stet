@@ -145,6 +145,8 @@ table explain(why: CannotStep) -> error.Sentence {
   :already_stepped => "That clock has already been stepped today."
   :no_correction   => "That clock has no correction left to put in."
   :backward        => "A clock never runs backward, so a negative correction can only be fed in."
+  :past_holdover   => "That would put the clock more than 5,400 ticks past its holdover."
+  :no_holdover     => "That clock has no holdover yet, so it can't be stepped more than 5,400 ticks."
 }
 
 fn make_claim(caller: SignedIn<Text>, request: Request, id: Str, claimed: Claim) -> Response {

@@ -1,4 +1,5 @@
 // Plays the largest game that the limits allow on the built server, with real sockets and files.
+import error
 import exec
 import json { Json }
 import unix
@@ -9,7 +10,8 @@ data Agreement is Json { asked: Int, votes: Int }
 data Island is Json { readings_left: Int, agreement: Agreement? }
 data Dial is Json { face: Int, correction: Int }
 data Dials is Json { clocks: List<Dial> }
-data ClockBudget is Json { is_suspect: Bool, safe_margin: Int? }
+data Holdover is Json { latest: Int }
+data ClockBudget is Json { holdover: Holdover?, is_suspect: Bool, safe_margin: Int? }
 data Budget is Json { clocks: List<ClockBudget> }
 data Result is Json { name: Text, points: Int }
 data Report is Json { islands: List<Result> }
@@ -40,15 +42,42 @@ fn check_safe_margins(player: web.Client, id: Str) {
   }
 }
 
-// Steps each clock by the largest correction.
+const kinds: List<Text> = ["pendulum", "quartz", "chronometer"]
+
+// This also gives the clock the slowest trim.
+fn correct(player: web.Client, id: Str, kind: Str, correction: Int) {
+  body = json.object().put("correction", correction).put("trim", -43_200).finish()
+  _ = player.request("/games/{id}/clocks/{kind}", web.Request {
+    method: "PATCH",
+    body: :json(body),
+  })
+}
+
+fn fall_behind(player: web.Client, id: Str) {
+  for kind in kinds { correct(player, id, kind, -86_400_000) }
+}
+
+// Returns false if the step is refused.
+fn step(player: web.Client, id: Str, kind: Str, correction: Int) -> Bool {
+  correct(player, id, kind, correction)
+  post = web.Request { method: "POST" }
+  _ = player.request("/games/{id}/clocks/{kind}/step", post) catch error.Error { code: "409", .. } {
+    return false
+  }
+
+  true
+}
+
+// Steps each clock as far as it may go.
 fn step_clocks(player: web.Client, id: Str) {
   before = player.get_json<Dials>("/games/{id}/island").clocks
-  for at, kind in ["pendulum", "quartz", "chronometer"] {
-    correction = web.Request { method: "PATCH", body: :json(`{"correction":86400000}`) }
-    _ = player.request("/games/{id}/clocks/{kind}", correction)
-    _ = player.request("/games/{id}/clocks/{kind}/step", web.Request { method: "POST" })
+  budget = player.get_json<Budget>("/games/{id}/budget").clocks
+  for at, kind in kinds {
+    if step(player, id, kind, 86_400_000) { panic("a clock was stepped by a whole day") }
+    furthest = (budget[at].holdover?.latest else before[at].face) + 5_400
+    if not step(player, id, kind, furthest - before[at].face) { panic("a fair step was refused") }
     after = player.get_json<Dials>("/games/{id}/island").clocks[at]
-    if after.face != before[at].face + 86_400_000 or after.correction != 0 {
+    if after.face != furthest or after.correction != 0 {
       panic("a step didn't put in its correction")
     }
   }
@@ -60,10 +89,13 @@ fn main() {
   players = List.filled_by(player_count, i => sign_up("player-{i}"))
   id = start_game(host, players)
   spend_allowance(players[0], id)
+  fall_behind(players[2], id)
   var totals = Map<Text, Int>()
   for day in 1..=nights {
     check_safe_margins(players[0], id)
     step_clocks(players[1], id)
+    fall_behind(players[1], id)
+    if day == nights { step_clocks(players[2], id) }  // This is the largest step that there can be.
     report = host.post_json<Report>("/games/{id}/nights", json.object().put("day", day).finish())
     for result in report.islands { totals.get_or_insert(result.name, 0) += result.points }
   }
