@@ -615,6 +615,42 @@ test "a liar has one vote however often they're asked, and is outvoted" with sce
   })
 }
 
+// Has a player's island answer with this time and margin.
+fn Class.answer_with(self, player: TestClient, time: Int, margin: Int) {
+  claimed = json.object().put("clock", "quartz").put("margin", margin).finish()
+  face = player.put("{@path}/claim", claimed).int_at("clocks.1.face")
+  _ = @correct(player, "quartz", time - face)
+}
+
+test "answers that were withdrawn don't outvote a lighthouse" with scenarios {
+  with_server(() => {
+    class = start_game(sign_up("hana"))
+    (ann, mull, iona) =
+      (class.new_player("ann"), class.new_player("mull"), class.new_player("iona"))
+    gannet = class.ask(ann, "gannet")
+    time = (gannet.int_at("range.earliest") + gannet.int_at("range.latest")) / 2
+    for (off_by, margin, outvoted) in [(2_000, 100, `["gannet"]`), (0, 200, "[]")] {
+      for neighbor in [mull, iona] { class.answer_with(neighbor, time + off_by, margin) }
+      for name in ["mull", "iona"] { _ = class.ask(ann, name) }
+      expect ann.get("{class.path}/island").json_at("agreement.outvoted") == outvoted
+    }
+
+    (island, budget) = (ann.get("{class.path}/island"), ann.get("{class.path}/budget"))
+    expect island.int_at("agreement.asked") == 3 and island.int_at("agreement.votes") == 3
+    expect island.json_at("agreement.best") == gannet.json_at("range")
+    expect island.int_at("clocks.1.face") + island.int_at("clocks.1.suggested_correction") == time
+    expect island.int_at("readings.size") == 5 and island.int_at("readings_left") == 1
+    kill()
+    start([])
+    expect ann.get("{class.path}/island").body == island.body
+    expect ann.get("{class.path}/budget").body == budget.body
+
+    safe = json.object().put("clock", "quartz").put("margin", budget.int_at("clocks.1.safe_margin"))
+    _ = ann.put("{class.path}/claim", safe.finish())
+    expect class.end_day(1).json_at("islands.1.is_hit") == "true"
+  })
+}
+
 test "a correction is suggested only if it would be accepted" with scenarios {
   with_server(() => {
     class = start_game(sign_up("hana"))
