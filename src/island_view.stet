@@ -57,17 +57,21 @@ pub IslandView is Json {
   claimed as "claim"
 }
 
-// How many of the islands that were asked gave only readings that hold `time`.
+// How many of the islands that were asked hold `time` in all of their current readings.
 spec fn islands_sure_of(readings: [Reading], time: Int) -> Int {
   links.senders(readings).count(name => every one in readings {
-    if one.from == name { one.range.earliest <= time <= one.range.latest }
+    if one.from == name and links.is_current(readings, one) {
+      one.range.earliest <= time <= one.range.latest
+    }
   })
 }
 
-// How many gave at least one that does.
+// How many hold it in at least one.
 spec fn islands_open_to(readings: [Reading], time: Int) -> Int {
   links.senders(readings).count(name => any one in readings {
-    one.from == name and one.range.earliest <= time <= one.range.latest
+    one.from == name
+      and links.is_current(readings, one)
+      and one.range.earliest <= time <= one.range.latest
   })
 }
 
@@ -192,7 +196,7 @@ spec fn votes_for(voters: [Reading], time: Int) -> Int {
 
 proof fn each_island_votes_once(readings: [Reading], voters: [Reading], time: Int) {
   require voters.map(voter => voter.from) == links.senders(readings)
-  require every voter in voters { readings.has(voter) }
+  require every voter in voters { readings.has(voter) and links.is_current(readings, voter) }
   claim islands_sure_of(readings, time)
     <= votes_for(voters, time)
     <= islands_open_to(readings, time)

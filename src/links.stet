@@ -69,14 +69,59 @@ pub spec fn senders(readings: [Reading]) -> [Text] {
   if earlier.has(last.from) { earlier } else { earlier + [last.from] }
 }
 
+// The last of these readings that came from this island.
+spec fn latest_from(readings: [Reading], name: Text) -> Reading? {
+  claim if result is some(found) {
+    found.from == name and readings.has(found)
+  } else {
+    every one in readings { one.from != name }
+  }
+
+  last = try readings.last()
+  if last.from == name { last } else { latest_from(readings[..readings.size - 1], name) }
+}
+
+// Whether a reading still counts, by the guide's rule.
+pub spec fn is_current(readings: [Reading], one: Reading) -> Bool {
+  newest = latest_from(readings, one.from) else return false
+  width = newest.said.latest - newest.said.earliest
+  overlap =
+    min(one.range.latest, newest.range.latest) - max(one.range.earliest, newest.range.earliest)
+  one == newest or (one.said.latest - one.said.earliest == width and overlap >= width)
+}
+
+// An island's answer was `was` for one reading, and `now` for its latest.
+pub proof fn only_a_new_answer_retires_a_reading(
+  readings: [Reading],
+  from: Text,
+  was: Range,
+  now: Range,
+  first_trip: Trip,
+  last_trip: Trip,
+) {
+  claim if reading(from, was, first_trip) returns earlier
+      and reading(from, now, last_trip) returns newest
+      and latest_from(readings, from) == newest {
+    if is_current(readings, earlier) {
+      // Any change was small enough to hide in the round trips.
+      hidden = earlier.round_trip + newest.round_trip
+      now.width() == was.width() and -hidden <= now.earliest - was.earliest <= hidden
+    } else {
+      now != was
+    }
+  }
+}
+
 // Each island has one vote, however often it was asked, or a liar could outvote the rest. Its
 // narrowest reading counts, and the latest of those that tie.
 pub fn one_for_each_island(readings: [Reading]) -> List<Reading> {
   claim result.map(vote => vote.from) == senders(readings)
-  claim every vote in result { readings.has(vote) }
+  claim every vote in result { readings.has(vote) and is_current(readings, vote) }
   claim every vote in result {
     every one in readings {
-      if one.from == vote.from { vote.range.width() <= one.range.width() }
+      if one.from == vote.from and is_current(readings, one) {
+        vote.range.width() <= one.range.width()
+      }
     }
   }
 
