@@ -19,10 +19,14 @@ sunset, and nobody knows just how long.
    `said`, with the whole round trip added to its late end. A lighthouse says the time to within 10
    ticks. A player's island says what their claim would: their clock, corrected, with their margin.
 
-2. **See where they agree.** Each island that you asked has one vote, with its narrowest reading.
+2. **See where they agree.** Each island that you asked has one vote, with its narrowest current reading.
    `best` is where most agree, and `votes` is how many do. `majority` is wider, but holds the true
    time as long as more than half of them were right. Ask three, and one liar can't pull `majority`
    off the truth.
+
+   If an island has changed its answer, ask it again. Its latest reading is always *current*. An earlier
+   one is current only if its `said` is just as wide, and their two `range`s overlap by at least that
+   width. A width is the late end less the early end. Every reading is listed, current or not.
 
    `places` lists the ranges that have that many votes, earliest first. If it has more than one,
    there's a tie, and `best` stretches over them all, gaps included. Your readings can't say which

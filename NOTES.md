@@ -23,6 +23,8 @@
 14. Nobody deletes an account without its password.
 15. No step puts a clock more than 5,400 ticks past its `holdover`, or, if it has none, past the face
     that it had.
+16. A reading that's no longer current never votes, and one whose island hasn't changed its answer is
+    always current.
 
 ## Other rules that a user would notice
 
@@ -36,8 +38,10 @@ GUIDE.md has the rules of play. These aren't in it.
 - Every game has three lighthouses, which the service keeps, so a first player has someone to ask.
 - A player who makes no claim is scored on their last one.
 - A spoiled clock is a secret until the report of the night that it affected.
-- An island votes with its narrowest reading, even if it has since changed its answer. In rule 4 it's
-  right if all of its readings that day were, and in rule 8 it allows what its vote does.
+- In rule 4 an island is right if all of its current readings were, and in rule 8 it allows what its
+  vote does.
+- A reading is only compared with its island's latest, so it's current again if the island goes back to
+  that answer.
 - What's left of a correction that's too large to be fed in by sunset may give away the night's
   length, to within 2,000 ticks.
 - In rule 10, a step counts as adjusting the clock, since it can change what's in by nightfall.

@@ -74,9 +74,9 @@ that several of them share.
    clock keeps within 1% of the true pace. No route or job sets a saved clock back, even by a step.
 4. **If most of the islands that a player asked were right, the `majority` that they're shown holds
    the true time.** An island counts once, however often it was asked, and is right if all of its
-   readings were. Most of the islands gave a reading that holds each end of `majority`. `places` are
-   just the ticks that have the `votes` shown, in order and not touching. If each island was asked
-   once, no tick has more votes, and `best` covers every place. `outvoted` is only tested.
+   current readings were. Most of the islands have a current reading that holds each end of `majority`.
+   `places` are just the ticks that have the `votes` shown, in order and not touching. If each island was
+   asked once, no tick has more votes, and `best` covers every place. `outvoted` is only tested.
 5. **No island ever has more readings than its game's allowance,** and only a night renews that.
    Every reading that's sent counts against it, and an island is refused for its allowance just when
    it has had it all.
@@ -96,8 +96,9 @@ that several of them share.
    **Only the host orders a spoil.** It names an island of the game, and is called off if that island
    is removed. That it reaches just the clock that it names, for just one day, is only tested.
 8. **A suggested correction sets the clock to a time that more than half of the islands that were
-   asked allow,** each by its narrowest reading. That time is the middle of `best`. There's a suggestion
-   just when that tick has the `votes` shown, they're a majority, and the correction is within its limit.
+   asked allow,** each by the reading that it votes with. That time is the middle of `best`. There's a
+   suggestion just when that tick has the `votes` shown, they're a majority, and the correction is within
+   its limit.
 9. **When a hosting key is set, no route or job makes a new game without it.** Only `POST /games` makes
    one, and only after a `Hosting-Key` header has matched the key byte for byte. Reading the key from
    `HOSTING_KEY` is only tested. The proof wouldn't notice a saved game being copied under a new id.
@@ -120,6 +121,11 @@ that several of them share.
 15. **By day, no route or job puts a face more than 5,400 ticks past the late end of its `holdover`,** or
     past the face that it had if it has none. That this leaves it within a day's correction of the true
     time is only tested.
+16. **An island votes with the narrowest of its current readings, and never with another.** A reading is
+    always current if its island gave the same answer when it was last asked. **A change that's small
+    enough to hide in the round trips may go unnoticed.** Such a change leaves the margin the same, and
+    moves the time by at most the two readings' round trips together. That a tie goes to the later reading
+    is only tested.
 
 **Deleting is done in small steps,** of at most 500 outcomes, and a deleted game stays in the queue
 until it has none left. That those steps succeed when memory is full is only tested.

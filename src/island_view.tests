@@ -1,6 +1,8 @@
 fn range(earliest: Tick, latest: Tick) -> Range { Range { earliest, latest } }
 
-fn heard(from: Str, said: Range) -> Reading { Reading { from, round_trip: 0, said, range: said } }
+fn heard(from: Str, said: Range, round_trip: ranges.Span = 0) -> Reading {
+  Reading { from, round_trip, said, range: ranges.on_arrival(said, round_trip) }
+}
 
 // Each range is a different island's, which is named by its position from 1.
 fn agreement_of(given: [Range]) -> AgreementView {
@@ -58,7 +60,37 @@ test "an island holds the middle only by the reading that it votes with" {
     heard("gannet", range(100, 200)),
     heard("bo", range(4_000, 4_100)),
     heard("cy", range(0, 9_000)),
-    heard("bo", range(0, 9_000)),
+    heard("bo", range(0, 100), 8_900),
   ]) else panic("an island was asked")
   expect agreed.places.size == 2 and suggestion(agreed) is none
+}
+
+test "neighbors who are asked again vote with their new answers" {
+  first: List<Reading> = [
+    heard("mull", range(11_900, 12_100), 30),
+    heard("iona", range(11_900, 12_100), 20),
+    heard("gannet", range(9_950, 9_970), 90),
+  ]
+  misled = describe_agreement(first) else panic("an island was asked")
+  expect misled.majority == range(11_900, 12_120) and misled.outvoted == ["gannet"]
+
+  again: List<Reading> = [
+    heard("mull", range(9_790, 10_190), 30),
+    heard("iona", range(9_780, 10_180), 34),
+  ]
+  agreed = describe_agreement(first + again) else panic("an island was asked")
+  expect agreed.asked == 3 and agreed.votes == 3 and agreed.outvoted.is_empty()
+  expect agreed.best == range(9_950, 10_060) and agreed.majority == range(9_790, 10_214)
+  expect suggestion(agreed) == 9_005
+}
+
+test "an earlier reading votes only if it's as wide as the latest, and overlaps it by that much" {
+  first = heard("mull", range(9_890, 10_090), 20)
+  for (next, best) in [
+    (heard("mull", range(9_910, 10_110), 40), range(9_890, 10_110)),
+    (heard("mull", range(9_911, 10_111), 40), range(9_911, 10_151)),
+    (heard("mull", range(9_790, 10_190), 30), range(9_790, 10_220)),
+  ] {
+    expect describe_agreement([first, next])?.best == best
+  }
 }

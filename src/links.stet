@@ -112,8 +112,35 @@ pub proof fn only_a_new_answer_retires_a_reading(
   }
 }
 
-// Each island has one vote, however often it was asked, or a liar could outvote the rest. Its
-// narrowest reading counts, and the latest of those that tie.
+// Whether the two could be one and the same answer, since both ranges would hold all of that.
+fn Reading.may_repeat(self, other: Reading) -> Bool {
+  @said.width() == other.said.width() and @range.overlap_with(other.range) >= @said.width()
+}
+
+// The narrowest current reading of the island whose latest is `newest`, and the latest of those
+// that tie.
+fn narrowest_current(readings: [Reading], newest: Reading) -> Reading {
+  proved require latest_from(readings, newest.from) == newest
+  claim result.from == newest.from and readings.has(result) and is_current(readings, result)
+  claim every one in readings {
+    if one.from == newest.from and is_current(readings, one) {
+      result.range.width() <= one.range.width()
+    }
+  }
+
+  var chosen = newest
+  for one in reverse readings {
+    if one.from == newest.from
+        and newest.may_repeat(one)
+        and one.range.width() < chosen.range.width() {
+      chosen = one
+    }
+  }
+
+  chosen
+}
+
+// Each island has one vote, however often it was asked, or a liar could outvote the rest.
 pub fn one_for_each_island(readings: [Reading]) -> List<Reading> {
   claim result.map(vote => vote.from) == senders(readings)
   claim every vote in result { readings.has(vote) and is_current(readings, vote) }
@@ -125,17 +152,13 @@ pub fn one_for_each_island(readings: [Reading]) -> List<Reading> {
     }
   }
 
-  var chosen = Map<Text, Reading>()
+  var latest = Map<Text, Reading>()
   for at, one in readings {
-    invariant chosen.entry_list().map(entry => entry.key) == senders(readings[..at])
-    invariant every name, vote in chosen { vote.from == name and readings.has(vote) }
-    invariant every done in readings[..at] {
-      chosen.get(done.from) is some(vote) and vote.range.width() <= done.range.width()
-    }
+    invariant latest.entry_list().map(entry => entry.key) == senders(readings[..at])
+    invariant every name, newest in latest { latest_from(readings[..at], name) == newest }
 
-    if chosen.get(one.from) is some(rival) and rival.range.width() < one.range.width() { continue }
-    chosen[one.from] = one
+    latest[one.from] = one
   }
 
-  chosen.values()
+  latest.values().map(newest => narrowest_current(readings, newest))
 }

@@ -19,7 +19,7 @@ fn heard(from: Str, middle: Int, round_trip: Span) -> Reading {
   reading(from, ranges.around(middle, 10), Trip { way_out: round_trip, way_back: 0 })
 }
 
-test "each island's narrowest reading counts, and its latest if they tie" {
+test "each island's narrowest current reading counts, and its latest if they tie" {
   readings = [
     heard("a", 0, 30),
     heard("b", 0, 50),
@@ -29,4 +29,25 @@ test "each island's narrowest reading counts, and its latest if they tie" {
   ]
   expect one_for_each_island(readings) == [heard("a", 0, 20), heard("b", 7, 50)]
   expect one_for_each_island([]).is_empty()
+}
+
+test "an island that changes its answer votes with the new one, and keeps its place" {
+  moved = heard("a", each(-500, 500), 40)
+  expect one_for_each_island([heard("a", 0, 20), heard("b", 0, 50), moved])
+    == [moved, heard("b", 0, 50)]
+}
+
+test "a reading is current again if its island goes back to that answer" {
+  readings = [heard("a", 0, 20), heard("a", 500, 30), heard("a", 0, 40)]
+  expect one_for_each_island(readings) == [heard("a", 0, 20)]
+}
+
+test "an answer with no margin stays current only while the ranges touch" {
+  exact = [0, 20, 21].map(time => reading("a", ranges.around(time, 0), Trip {
+    way_out: 20 + time,
+    way_back: 0,
+  }))
+
+  expect one_for_each_island([exact[0], exact[1]]) == [exact[0]]
+  expect one_for_each_island([exact[0], exact[2]]) == [exact[2]]
 }

@@ -23,6 +23,11 @@ pub fn Range.overlaps(self, other: Range) -> Bool {
   @earliest <= other.latest and other.earliest <= @latest
 }
 
+// The width of the part that they share, which is negative if there's a gap between them.
+pub fn Range.overlap_with(self, other: Range) -> Int {
+  min(@latest, other.latest) - max(@earliest, other.earliest)
+}
+
 pub fn around(middle: Tick, margin: Span) -> Range {
   Range { earliest: middle - margin, latest: middle + margin }
 }
