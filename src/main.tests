@@ -836,6 +836,58 @@ test "a week's outage costs one night, and the next day is a whole one" with sce
   })
 }
 
+fn Class.today(self) -> Int { @host.get(@path).int_at("day") }
+
+fn Class.day_ends_at(self) -> Moment {
+  json.try_decode<Moment>(@host.get(@path).json_at("day_ends_at")) else panic("the game is over")
+}
+
+// The date on the server's machine.
+fn date() -> Moment { main_host().run_function(() => Clock.now()) }
+
+const hourly = `{"title":"a","day_seconds":3600}`
+
+test "a date that was 20 days ahead costs one night, and stalls no game" with scenarios {
+  with_server(() => {
+    classes = [start_game(sign_up("hana"), hourly), start_game(sign_up("ivo"), hourly)]
+    (hana, path, ann) = (classes[0].host, classes[0].path, classes[0].new_player("ann"))
+    move_clock(20 * day)
+    wait(2m)
+    expect hana.put("{path}/spoil", anns_quartz).status() == 200
+    _ = classes[0].ask(ann, "gannet")
+    (island, night) = (ann.get("{path}/island"), ann.get("{path}/nights/1"))
+
+    is_restarted = each(false, true)
+    if is_restarted { kill() }
+    move_clock(-20 * day)
+    if is_restarted { start([]) }
+    wait(1m)
+    for class in classes {
+      expect class.today() == 2 and class.day_ends_at() <= date() + 1h
+    }
+
+    expect hana.get("{path}/spoil").json_at("spoil") == anns_quartz
+    expect ann.get("{path}/island").body == island.body
+    expect ann.get("{path}/nights/1").body == night.body
+
+    wait(57m)
+    for class in classes { expect class.today() == 2 }
+    wait(4m)
+    for class in classes { expect class.today() == 3 }
+  })
+}
+
+test "a day keeps its end if the date goes back by less than has been played" with scenarios {
+  with_server(() => {
+    class = start_game(sign_up("hana"), hourly)
+    ends_at = class.day_ends_at()
+    wait(40m)
+    move_clock(-10m)
+    wait(2m)
+    expect class.day_ends_at() == ends_at
+  })
+}
+
 test "a budget is for a player whose game isn't over, and costs them nothing" with scenarios {
   with_server(() => {
     class = start_game(sign_up("hana"), `{"title":"a","nights":1}`)
