@@ -888,6 +888,34 @@ test "a day keeps its end if the date goes back by less than has been played" wi
   })
 }
 
+// Each is how many seconds the date is ahead, and whether the server is restarted. They stop short
+// of the 30 days that would end the host's session.
+type SecondsAhead = Int where -2_000_000 <= it <= 2_000_000
+type WrongDates = List<(SecondsAhead, Bool)> where it.size <= 6
+
+test "a minute after any change of date, at most a whole day is left, and none was cut short" (
+  day_seconds: game.DaySeconds,
+  dates: WrongDates,
+) with scenarios {
+  with_server(() => {
+    wanted = json.object().put("title", "a").put("nights", 365).put("day_seconds", day_seconds)
+    (class, length) = (start_game(sign_up("hana"), wanted.finish()), day_seconds * 1s)
+    var was_ahead = 0
+    for (ahead, is_restarted) in dates {
+      (today, due) = (class.today(), class.day_ends_at())
+      if is_restarted { kill() }
+      move_clock((ahead - replace(edit was_ahead, ahead)) * 1s)
+      soonest = min(due, date() + length - 1ms)  // A saved time is in whole milliseconds.
+      if is_restarted { start([]) }
+      wait(1m)
+
+      ends_at = class.day_ends_at()
+      expect soonest <= ends_at <= date() + length
+      if date() + 1s < soonest { expect class.today() == today and ends_at <= due }
+    }
+  })
+}
+
 test "a budget is for a player whose game isn't over, and costs them nothing" with scenarios {
   with_server(() => {
     class = start_game(sign_up("hana"), `{"title":"a","nights":1}`)
