@@ -64,6 +64,9 @@ GUIDE.md has the rules of play. These aren't in it.
 - An island answers for free, and as its claim stands at that moment, so a player can mislead others.
 - A day that's ended early, or more than a tenth of a day late, is followed by a whole day from then.
   So an outage costs one night at most.
+- A day that has more than its `day_seconds` left, as when the machine's date is set back, is set within a
+  minute to end a whole day from then. Any night that fell under a wrong date stands. So a date that's
+  briefly far behind also costs a night, when it's put right.
 - A request that arrives just after nightfall counts for the new day.
 - A new spoil replaces the night's earlier one. None can be ordered on the last day. One is called
   off if its island's keeper deletes their account.

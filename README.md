@@ -177,6 +177,9 @@ time, and lets just one read the hosting key, and one remove an account. The com
 - How clocks drift with age and temperature, beyond keeping within their budgets.
 - Nightfall by the wall clock, and that nothing is lost or done twice after a crash or when requests
   come at once.
+- That a day with more than its length left is cut to a whole day within a minute. It's proved that this
+  changes nothing else of the game, and that only the host can move a day's end in any other way, short
+  of nightfall.
 
 test/run.stet plays the largest game, of 50 players and 365 nights, on the built server.
 test/full.stet fills that server's memory with such games, and then deletes some.

@@ -72,6 +72,16 @@ pub fn Game.day(self) -> Int? {
   if @is_over() { none } else { @nights_scored + 1 }
 }
 
+// A whole day before today ends. That's only in the future if the wall clock has been set back.
+pub fn Game.day_starts_at(self) -> Moment? { @ends_at.map(due => due - @settings.day_length()) }
+
+// The same game, with at most a whole day left at `now`.
+pub fn Game.with_day_capped(self, now: Moment) -> Game {
+  claim result == Game { ..self, ends_at: result.ends_at }
+
+  Game { ..self, ends_at: @ends_at.map(due => min(due, now + @settings.day_length())) }
+}
+
 // Tonight's spoil, which only the host is told.
 pub fn Game.spoil_shown_to(self, member: Str) -> Spoil? {
   claim result == if member == @host { @spoil } else { none }

@@ -1,8 +1,10 @@
 // Ending a day, when its time is up or the host says so, and reporting on its night.
 import error
 import json { Json }
+import tasks
 import server/http { Created, Reply, Request, Response, SignedIn }
 import server/jobs
+import server/rules
 import server/verbs { Verbs }
 import ./access
 import ./clocks { Kind }
@@ -21,6 +23,24 @@ pub fn add_routes(edit router: http.Router<Text>) {
       (state, tx, id) => end_due_day(edit state, id, tx.now),
     )
   })
+
+  router.background(() => cap_overlong_days())
+}
+
+// If the wall clock is set back, a day can be left with more than its length. This can't be one of
+// the library's jobs, since those are timed by that same clock.
+fn cap_overlong_days() {
+  loop {
+    var has_more = not database.state().overlong_days(Clock.now()).is_empty()
+    while has_more {
+      has_more = database.change(rules.no_caller(), (state, tx) => {
+        tx.allow_when_full()
+        state.cap_some_days(tx.now)
+      })
+    }
+
+    if tasks.sleep(10s) is not :woke { return }
+  }
 }
 
 fn end_due_day(edit state: State, id: Str, now: Moment) {

@@ -4,12 +4,18 @@ import server/store
 import ./game { Game }
 import ./islands { Island, Lighthouse, Outcome, had_night }
 
-pub data GameIndexes { host: store.Index<Text>, invitation: store.Index<Text>, day_ends: store.Due }
+pub data GameIndexes {
+  host: store.Index<Text>,
+  invitation: store.Index<Text>,
+  day_starts: store.Index<Moment>,
+  day_ends: store.Due,
+}
 
 pub GameIndexes is store.Indexes<Text, Game> {
   fn add_keys(edit self, _id: Text, game: Game) {
     @host.add(game.host)
     @invitation.add_unique(game.invitation)
+    if game.day_starts_at() is some(start) { @day_starts.add(start) }
     @day_ends.add(game.ends_at)
   }
 }
@@ -149,6 +155,22 @@ pub fn State.end_day(edit self, id: Str, now: Moment) -> Int {
   game.nights_scored
 }
 
+// The first few of the games that have more than a whole day left at `now`.
+pub fn State.overlong_days(self, now: Moment) -> List<Text> {
+  @games.all_by(it => it.day_starts).after(now).limit(100).keys()
+}
+
+// Sets a few of those days to end a whole day from `now`, and returns false if there were none.
+pub fn State.cap_some_days(edit self, now: Moment) -> Bool {
+  ids = @overlong_days(now)
+  for id in ids {
+    game = @games.get(id) else panic("a game that's in an index is stored")
+    @games.put(id, game.with_day_capped(now))
+  }
+
+  not ids.is_empty()
+}
+
 // A game's islands, in the order of their names.
 pub fn State.islands_of(self, id: Str) -> List<(Text, Island)> {
   claim every found in result { @islands.row((id, found.0)) == found.1 }
@@ -273,11 +295,18 @@ pub State is saved_state.Stored {
         and due <= tx.now
         and night_fell(before, after, id) is not none
         and now?.spoil_target() is none
-      game.host == tx.user_id or ended_when_due or spoil_lapsed
+      a_day_away = tx.now + Duration.from_seconds(game.settings.day_seconds)
+      day_capped = game.ends_at is some(due)
+        and due > a_day_away
+        and now?.ends_at == a_day_away
+        and now == game.with_day_capped(tx.now)
+      game.host == tx.user_id or ended_when_due or day_capped or spoil_lapsed
     })
 
-    kept_only_host =
-      tx.keeps_rule("only the host changes a game, but for nightfall and a lapsed spoil", only_host)
+    kept_only_host = tx.keeps_rule(
+      "only the host changes a game, but for nightfall, an overlong day and a lapsed spoil",
+      only_host,
+    )
     proved require kept_only_host
 
     // A name can be taken again, so a spoil that outlasted its island would reach someone else's.

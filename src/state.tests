@@ -185,6 +185,30 @@ test "when a day's time is up, anyone may end it, but only the host may spoil a 
   })
 }
 
+test "anyone may cap an overlong day at a whole day from now, and change nothing else" {
+  var overlong = sample()
+  game = Game("hana", "invitation", Settings { title: "g" }, Moment.epoch() + 1h)
+  overlong.games.put("g", game)
+  other = each("ann", "")
+  expect is_allowed_from(overlong, other, state => _ = state.cap_some_days(Moment.epoch()))
+  expect breaks_from(overlong, "only the host", other, state => {
+    _ = state.cap_some_days(Moment.epoch() + each(-1ms, 1ms))
+  })
+
+  expect breaks_from(overlong, "only the host", other, state => {
+    _ = state.cap_some_days(Moment.epoch())
+    spoil(edit state, "skye")
+  })
+}
+
+test "every overlong day is capped, however many there are, and a whole one is left alone" {
+  var state = State {}
+  for i in 0..250 { add_game(edit state, "{i}") }
+  expect not state.cap_some_days(Moment.epoch())
+  while state.cap_some_days(Moment.epoch() - 1ms) {}
+  expect state.games.all().values().all(game => game.ends_at == Moment.epoch() + 24h - 1ms)
+}
+
 test "a spoil is for an island that's there" {
   expect is_allowed("hana", state => spoil(edit state, "skye"))
   expect breaks("a spoil is", "hana", state => spoil(edit state, "atlantis"))
