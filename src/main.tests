@@ -271,6 +271,20 @@ test "a deleted game's nights are hidden at once, and erased even after a crash"
   })
 }
 
+test "they're erased even if the game was deleted under a wrong date" with scenarios {
+  with_server(() => {
+    long = start_game(sign_up("hana"), `{"title":"a","nights":365}`)
+    for today in 1..=365 { _ = long.end_day(today) }
+    move_clock(20 * day)
+    expect long.host.delete(long.path).status() == 204
+    kill()
+    move_clock(-20 * day)
+    start([])
+    wait(1m)
+    expect stored_rows("outcomes").size == 0 and stored_rows("sweeps").is_empty()
+  })
+}
+
 test "a correction replaces the last one, and doesn't make the face jump" with scenarios {
   with_server(() => {
     class = start_game(sign_up("hana"))
