@@ -22,7 +22,7 @@ pub fn add_routes(edit router: http.Router<Text>) {
     jobs.when_due(
       database,
       state => state.sweeps.times(it => it.due),
-      (state, tx, id) => state.sweep(id, tx.now),
+      (state, _, id) => state.sweep(id),
     )
   })
 }
@@ -43,7 +43,7 @@ fn start_game(caller: SignedIn<Text>, request: Request, body: http.Later<Setting
 fn delete_game(caller: SignedIn<Text>, request: Request, id: Str) -> Response {
   database.write(request, caller, (state, tx) => {
     _ = access.hosted_game(state, tx.user_id, id)
-    state.remove_game(id, tx.now)
+    state.remove_game(id)
     http.empty(204)
   })
 }

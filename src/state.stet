@@ -47,7 +47,8 @@ pub type State {
   // by game, night and island
   pub outcomes: store.Table<(Text, Int, Text), Outcome> = store.Table(),
 
-  // Deleted games that may still have outcomes, by id, with when to remove the next few.
+  // Deleted games that may still have outcomes, by id, with when to remove the next few. Those
+  // times count from 1970, so they're due whatever the machine's date is.
   pub sweeps: store.Table<Text, Moment, store.InMemory, SweepIndexes> = store.Table(),
 }
 
@@ -67,16 +68,16 @@ pub fn State.add_game(edit self, id: Str, game: Game) {
 }
 
 // Its outcomes are left for `sweep`. Nobody can read them meanwhile, since that takes a game.
-pub fn State.remove_game(edit self, id: Str, now: Moment) {
+pub fn State.remove_game(edit self, id: Str) {
   // A new table won't compile until it's listed here.
   State { games: _, islands: _, outcomes: _, sweeps: _ } = self
   @games.remove(id)
   _ = @islands.remove_range(:under(id))
-  @sweeps.put(id, now)
+  @sweeps.put(id, Moment.epoch())
 }
 
 // Removes the next few of a deleted game's outcomes.
-pub fn State.sweep(edit self, id: Str, now: Moment) {
+pub fn State.sweep(edit self, id: Str) {
   if @islands.count_under(id) > 0 { panic("a deleted game has no islands") }
   for done, key in @outcomes.all().under(id).limit(max_outcomes_removed).keys() {
     invariant (old @outcomes).size() - @outcomes.size() <= done
@@ -84,7 +85,11 @@ pub fn State.sweep(edit self, id: Str, now: Moment) {
     @outcomes.remove(key)
   }
 
-  if @outcomes.count_under(id) == 0 { @sweeps.remove(id) } else { @sweeps.put(id, now + 1ms) }
+  if @outcomes.count_under(id) == 0 {
+    @sweeps.remove(id)
+  } else {
+    _ = @sweeps.update(id, due => due += 1ms)
+  }
 }
 
 fn State.remove_island(edit self, id: Str, name: Str) {
@@ -199,7 +204,7 @@ pub fn State.island_kept_by(self, member: Str, id: Str) -> (Text, Island)? {
 // library calls it as that member.
 pub fn State.remove_some_of_member(edit self, edit tx: Tx, _member_id: Str) -> Bool {
   if @games.all_with_key(it => it.host, tx.user_id).limit(1).keys() is [id] {
-    @remove_game(id, tx.now)
+    @remove_game(id)
     return true
   }
 

@@ -99,7 +99,7 @@ test "an island comes and goes with its keeper or its game" {
 test "a game has one host, who alone starts or deletes it" {
   (rule, other) = ("one host", each("bo", ""))
   expect breaks(rule, other, state => add_game(edit state, "h"))
-  expect breaks(rule, other, state => state.remove_game("g", Moment.epoch()))
+  expect breaks(rule, other, state => state.remove_game("g"))
   expect breaks(rule, each("hana", "bo"), state => {
     state.games.put("g", Game("bo", "invitation", Settings { title: "g" }, Moment.epoch()))
   })
@@ -256,7 +256,7 @@ test "an outcome is written on its night, and lasts as long as its island" {
   )
   expect breaks_from(before, "an outcome", "ann", state => state.outcomes.remove(key))
   expect is_allowed_from(before, "ann", state => state.remove_island("g", "skye"))
-  expect is_allowed_from(before, "hana", state => state.remove_game("g", Moment.epoch()))
+  expect is_allowed_from(before, "hana", state => state.remove_game("g"))
 }
 
 // The sample as a game of 365 nights, once they've all fallen. It has 1,460 outcomes.
@@ -272,7 +272,7 @@ fn played_out() -> State {
 }
 
 fn remove_game_and_outcomes(edit state: State, count: Int) {
-  state.remove_game("g", Moment.epoch())
+  state.remove_game("g")
   _ = state.outcomes.remove_range(:under("g"), limit: count)
 }
 
@@ -281,21 +281,21 @@ test "outcomes are removed a few at a time" {
   expect is_allowed_from(before, "hana", state => remove_game_and_outcomes(edit state, 500))
   expect breaks_from(before, "a few", "hana", state => remove_game_and_outcomes(edit state, 501))
   expect is_allowed_from(before, "ann", state => state.remove_island("g", "skye"))
-  expect is_allowed_from(before, "hana", state => state.remove_game("g", Moment.epoch()))
+  expect is_allowed_from(before, "hana", state => state.remove_game("g"))
 }
 
 test "a deleted game is swept until it has no outcomes" {
   var state = played_out()
   expect breaks_from(state, "is swept", "hana", after => {
-    after.remove_game("g", Moment.epoch())
+    after.remove_game("g")
     after.sweeps.remove("g")
   })
 
-  state.remove_game("g", Moment.epoch())
+  state.remove_game("g")
   expect breaks_from(state, "is swept", "", after => after.sweeps.remove("g"))
   for left in [960, 460, 0] {
-    expect is_allowed_from(state, "", after => after.sweep("g", Moment.epoch()))
-    state.sweep("g", Moment.epoch())
+    expect is_allowed_from(state, "", after => after.sweep("g"))
+    state.sweep("g")
     expect state.outcomes.size() == left and state.sweeps.has("g") == (left > 0)
   }
 }
@@ -315,7 +315,7 @@ test "a score moves only by a night's points" {
 fn rows_without(member: Str) -> (Int, Int, Int) {
   var state = scored(), tx = saved_state.fake_tx(member, Moment.epoch())
   while state.remove_some_of_member(edit tx, member) {}
-  for id in state.sweeps.all().keys() { state.sweep(id, Moment.epoch()) }
+  for id in state.sweeps.all().keys() { state.sweep(id) }
   (state.games.size(), state.islands.size(), state.outcomes.size())
 }
 
