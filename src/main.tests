@@ -554,6 +554,45 @@ test "a claim is a whole number of ticks around one of your own clocks" with sce
   })
 }
 
+fn claim_json(kind: Str, margin: Int, for_day: Int? = none) -> Text {
+  body = json.object().put("clock", kind).put("margin", margin)
+  if for_day is some(number) { body.put("day", number).finish() } else { body.finish() }
+}
+
+fn Class.make_claim(
+  self,
+  player: TestClient,
+  kind: Str,
+  margin: Int,
+  for_day: Int? = none,
+) -> Reply {
+  player.put("{@path}/claim", claim_json(kind, margin, for_day))
+}
+
+fn is_refused(reply: Reply, status: Int, code: Str) -> Bool {
+  reply.status() == status and reply.text_at("error") == code
+}
+
+test "a claim for a day that isn't today is refused, and the earlier one stands" with scenarios {
+  with_server(() => {
+    class = start_game(sign_up("hana"))
+    ann = class.new_player("ann")
+    first = `{"clock":"quartz","margin":300}`
+    expect class.make_claim(ann, "quartz", 300, 1).status() == 200
+    expect ann.get("{class.path}/island").json_at("claim") == first
+
+    _ = class.end_day(1)
+    for other in [1, 3] {
+      expect is_refused(class.make_claim(ann, "pendulum", 120, other), 409, "not_today")
+    }
+
+    expect class.end_day(2).json_at("islands.1.claim") == first
+    (dated, undated) =
+      (class.make_claim(ann, "pendulum", 120, 3), class.make_claim(ann, "pendulum", 120))
+    expect dated.status() == 200 and undated.status() == 200 and dated.body == undated.body
+  })
+}
+
 test "a reading is the other island's claim, widened by the whole round trip" with scenarios {
   with_server(() => {
     class = start_game(sign_up("hana"))
