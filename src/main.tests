@@ -593,6 +593,37 @@ test "a claim for a day that isn't today is refused, and the earlier one stands"
   })
 }
 
+type NearbyDay = Int where 1 <= it <= 3
+
+test "a claim for a day is scored that night or never, even if it's sent as night falls" (
+  today: NearbyDay,
+  meant: NearbyDay,
+) with scenarios {
+  with_server(() => {
+    class = start_game(sign_up("hana"))
+    ann = class.new_player("ann")
+    for earlier in 1..today { _ = class.end_day(earlier) }
+    replies = simulate(only: [], () => tasks.map_index(2, i => if i == 0 {
+      class.end_day(today)
+    } else {
+      class.make_claim(ann, "pendulum", 120, meant)
+    }))
+
+    was_taken = replies[1].status() == 200
+    expect if was_taken {
+      replies[1].int_at("day") == meant
+    } else {
+      is_refused(replies[1], 409, "not_today")
+    }
+
+    for night in [replies[0], class.end_day(today + 1), class.end_day(today + 2)] {
+      stands = was_taken and night.int_at("night") >= meant
+      expect night.json_at("islands.1.claim")
+        == if stands { claim_json("pendulum", 120) } else { claim_json("quartz", 5_000) }
+    }
+  })
+}
+
 test "a reading is the other island's claim, widened by the whole round trip" with scenarios {
   with_server(() => {
     class = start_game(sign_up("hana"))
