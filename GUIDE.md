@@ -43,6 +43,9 @@ sunset, and nobody knows just how long.
 4. **Claim.** Choose a clock and a `margin`. Leave room for what the readings couldn't tell you, and
    for an eighth of a day's drift. Your claim stands, night after night, until you change it.
 
+   Send today's `day` with it. If night has just fallen, it then gets 409 `not_today`, and your earlier
+   claim stands. Without that it would be scored the next night, when its margin may be too narrow.
+
 | Margin | 0 | 25 | 50 | 200 | 450 | 5000 | a miss |
 |-|-|-|-|-|-|-|-|
 | Points | 1000 | 667 | 500 | 200 | 100 | 10 | -500 |
@@ -177,7 +180,7 @@ gets 403 `hosting_key_needed`. Ask whoever runs the server. No other request nee
 | Player | `POST /games/ID/readings` | `{"from": "gannet"}` |
 | Player | `PATCH /games/ID/clocks/quartz` | `{"correction": -120, "trim": 300}`, or either one |
 | Player | `POST /games/ID/clocks/quartz/step` | No body. Puts in a positive correction at once |
-| Player | `PUT /games/ID/claim` | `{"clock": "quartz", "margin": 300}` |
+| Player | `PUT /games/ID/claim` | `{"clock": "quartz", "margin": 300, "day": 1}`, of which the day may be left out |
 | Both | `GET /games/ID` | The day, when it ends, and the standings |
 | Both | `GET /games/ID/nights/1` | A night's report |
 | Host | `PUT /games/ID/spoil` | `{"island": "gannet", "clock": "maser", "rate": 400}`. `GET` shows it, and `DELETE` calls it off |

@@ -67,7 +67,9 @@ GUIDE.md has the rules of play. These aren't in it.
 - A day that has more than its `day_seconds` left, as when the machine's date is set back, is set within a
   minute to end a whole day from then. Any night that fell under a wrong date stands. So a date that's
   briefly far behind also costs a night, when it's put right.
-- A request that arrives just after nightfall counts for the new day.
+- A request that arrives just after nightfall counts for the new day, unless it names the old one.
+- A claim's `day` is from 1 to 365, and null is the same as leaving it out. Every other refusal comes
+  before `not_today`.
 - A new spoil replaces the night's earlier one. None can be ordered on the last day. One is called
   off if its island's keeper deletes their account.
 - Players who tie share a place. Lighthouses are in each night's report, but not in the standings.

@@ -29,7 +29,7 @@ With no hosting key set, this plays a first day, in which the host ends the day 
     fix=$(send $ann GET $game/island | sed 's/.*"kind":"quartz"[^}]*"suggested_correction":\([-0-9]*\).*/\1/')
     send $ann PATCH $game/clocks/quartz "{\"correction\": $fix}"
     safe=$(send $ann GET $game/budget | sed 's/.*"quartz"\(.*\)"chronometer".*/\1/; s/.*"safe_margin":\([0-9]*\).*/\1/')
-    send $ann PUT $game/claim "{\"clock\": \"quartz\", \"margin\": $safe}"
+    send $ann PUT $game/claim "{\"clock\": \"quartz\", \"margin\": $safe, \"day\": 1}"
     send $hana POST $game/nights '{"day": 1}'
 
 It opens data from before there were budgets or steps. Once it has saved an island, those earlier builds
@@ -174,6 +174,7 @@ time, and lets just one read the hosting key, and one remove an account. The com
 - That a budget is refused after the last night, and that following it scores well. Another test works
   out each budget by hand from the player's other replies, and compares it with what's sent.
 - The status and message that a refused step gets, and that a repeat of a step gets the same reply.
+- That a claim for a day that isn't today is refused, and is never scored.
 - How clocks drift with age and temperature, beyond keeping within their budgets.
 - Nightfall by the wall clock, and that nothing is lost or done twice after a crash or when requests
   come at once.

@@ -40,6 +40,11 @@ pub fn check_not_over(found: Game) {
   if found.is_over() { fail error.conflict("This game is over.", code: "game_over") }
 }
 
+// A request says which day it's meant for, so that one that's late can't count for the next.
+pub fn check_is_today(found: Game, day: Int) {
+  if found.day() != day { fail error.conflict("That isn't today.", code: "not_today") }
+}
+
 // Only the host decides who else is invited.
 pub fn invitation(found: Game, member: Str) -> Text? {
   if found.host == member { found.invitation } else { none }

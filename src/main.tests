@@ -593,6 +593,25 @@ test "a claim for a day that isn't today is refused, and the earlier one stands"
   })
 }
 
+test "every other refusal of a claim comes before the one for its day" with scenarios {
+  with_server(() => {
+    class = start_game(sign_up("hana"), `{"title":"a","nights":1}`)
+    ann = class.new_player("ann")
+    for bad in ["0", "366", `"x"`] {
+      body = `{"clock":"quartz","margin":300,"day":` + bad + "}"
+      expect ann.put("{class.path}/claim", body).status() == 400
+    }
+
+    expect is_refused(class.make_claim(ann, "quartz", 300, 365), 409, "not_today")
+    expect is_refused(class.make_claim(class.host, "quartz", 300, 365), 403, "is_host")
+    expect class.make_claim(sign_up("bo"), "quartz", 300, 365).status() == 404
+    maser = class.make_claim(ann, "maser", 300, 365)
+    expect maser.status() == 404 and maser.text_at("message") == "Your island has no such clock."
+    _ = class.end_day(1)
+    expect is_refused(class.make_claim(ann, "quartz", 300, 1), 409, "game_over")
+  })
+}
+
 type NearbyDay = Int where 1 <= it <= 3
 
 test "a claim for a day is scored that night or never, even if it's sent as night falls" (

@@ -136,7 +136,7 @@ fn end_day(caller: SignedIn<Text>, request: Request, id: Str, ending: Ending) ->
   database.write(request, caller, (state, tx) => {
     hosted = access.hosted_game(state, tx.user_id, id)
     access.check_not_over(hosted)
-    if hosted.day() != ending.day { fail error.conflict("That isn't today.", code: "not_today") }
+    access.check_is_today(hosted, ending.day)
     night = state.end_day(id, tx.now)
     Created(report(state, id, night)).respond()
   })

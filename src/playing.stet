@@ -6,9 +6,11 @@ import server/verbs { Verbs }
 import ./access { Seat }
 import ./budget { Budget }
 import ./clocks { CannotStep, Correction, Kind, Trim }
+import ./game { NightCount }
 import ./island_view { IslandView, describe }
 import ./islands { Claim, Island }
 import ./links { Reading }
+import ./ranges { Span }
 import ./state { database, State }
 
 pub fn add_routes(edit router: http.Router<Text>) {
@@ -105,6 +107,7 @@ fn change_island(
   caller: SignedIn<Text>,
   request: Request,
   id: Str,
+  for_day: NightCount? = none,
   change: fn(edit Island) fails islands.NoSuchClock | error.Error,
 ) -> Response {
   database.write(request, caller, (state, tx) => {
@@ -114,6 +117,8 @@ fn change_island(
       fail error.not_found("Your island has no such clock.")
     }
 
+    // Every other refusal comes before this one.
+    if for_day is some(day) { access.check_is_today(seat.game, day) }
     state.islands.put((id, seat.name), seat.island)
     http.json_of(200, describe(id, seat))
   })
@@ -149,6 +154,12 @@ table explain(why: CannotStep) -> error.Sentence {
   :no_holdover     => "That clock has no holdover yet, so it can't be stepped more than 5,400 ticks."
 }
 
-fn make_claim(caller: SignedIn<Text>, request: Request, id: Str, claimed: Claim) -> Response {
-  change_island(caller, request, id, island => island.make_claim(claimed))
+data Claiming is Json { clock: Kind, margin: Span, day: NightCount? }
+
+fn make_claim(caller: SignedIn<Text>, request: Request, id: Str, claiming: Claiming) -> Response {
+  Claiming { clock, margin, day } = claiming
+  change_island(caller, request, id, for_day: day, island => island.make_claim(Claim {
+    clock,
+    margin,
+  }))
 }
