@@ -106,3 +106,8 @@ All of this was on the built server, but for the last line, which was in scratch
    "You keep too many islands." They can't leave any, other than by deleting their account.
 9. **A hosting key that ends in a line break or a space starts a server where nobody can host.** Wrong
    keys aren't slowed either: 5,000 were answered in 0.4 seconds. README.md warns of both.
+
+## Settled since these reviews
+
+The first review's gap 2 and the second's gaps 1 to 4 have been mended. On the first review's gap 1, the
+owner decided that a clock is never stepped back. The rest stay as they are.
