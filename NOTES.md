@@ -77,6 +77,8 @@ GUIDE.md has the rules of play. These aren't in it.
   for a budget gets 403 `is_host` even then. To an outsider, a game doesn't exist (404).
 - A player can't leave a game, since rejoining would wipe a bad score. Deleting an account deletes its
   islands, their outcomes, and the games that it hosts.
+- After five wrong passwords, a try at deleting an account is slowed, and may get 429 in place of 403. A
+  body that can't be read gets 400 or 415.
 - A game can be deleted even when the server's memory is full. It's gone at once, and its nights are
   erased in the background.
 - A missing or wrong hosting key is refused before the body is checked, and even on a repeat of a
