@@ -991,9 +991,8 @@ test "a day keeps its end if the date goes back by less than has been played" wi
   })
 }
 
-// Each is how many seconds the date is ahead, and whether the server is restarted. They stop short
-// of the 30 days that would end the host's session.
-type SecondsAhead = Int where -2_000_000 <= it <= 2_000_000
+// Each is how many seconds the date is ahead, and whether the server is restarted.
+type SecondsAhead = Int where -100_000_000 <= it <= 100_000_000
 type WrongDates = List<(SecondsAhead, Bool)> where it.size <= 6
 
 test "a minute after any change of date, at most a whole day is left, and none was cut short" (
@@ -1002,8 +1001,8 @@ test "a minute after any change of date, at most a whole day is left, and none w
 ) with scenarios {
   with_server(() => {
     wanted = json.object().put("title", "a").put("nights", 365).put("day_seconds", day_seconds)
-    (class, length) = (start_game(sign_up("hana"), wanted.finish()), day_seconds * 1s)
-    var was_ahead = 0
+    length = day_seconds * 1s
+    var class = start_game(sign_up("hana"), wanted.finish()), was_ahead = 0
     for (ahead, is_restarted) in dates {
       (today, due) = (class.today(), class.day_ends_at())
       if is_restarted { kill() }
@@ -1012,6 +1011,7 @@ test "a minute after any change of date, at most a whole day is left, and none w
       if is_restarted { start([]) }
       wait(1m)
 
+      class.host = log_in("hana")  // A change of over 30 days, either way, ends a session.
       ends_at = class.day_ends_at()
       expect soonest <= ends_at <= date() + length
       if date() + 1s < soonest { expect class.today() == today and ends_at <= due }
