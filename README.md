@@ -77,6 +77,12 @@ that several of them share.
    current readings were. Most of the islands have a current reading that holds each end of `majority`.
    `places` are just the ticks that have the `votes` shown, in order and not touching. If each island was
    asked once, no tick has more votes, and `best` covers every place. `outvoted` is only tested.
+
+   **An island votes with the narrowest of its current readings, and never with another.** A reading is
+   always current if its island gave the same answer when it was last asked. **A change that's small
+   enough to hide in the round trips may go unnoticed.** Such a change leaves the margin the same, and
+   moves the time by at most the two readings' round trips together. That a tie goes to the later reading
+   is only tested.
 5. **No island ever has more readings than its game's allowance,** and only a night renews that.
    Every reading that's sent counts against it, and an island is refused for its allowance just when
    it has had it all.
@@ -91,7 +97,7 @@ that several of them share.
 
    **Nobody else can touch an island.** By day only its keeper changes it, and a night leaves its
    keeper and its claim alone. Only its keeper adds or removes it, unless its host deletes the whole
-   game. A host keeps no island in their own game.
+   game. Whoever starts a game is its host, and keeps no island in it, since they know the spoil.
 
    **Only the host orders a spoil.** It names an island of the game, and is called off if that island
    is removed. That it reaches just the clock that it names, for just one day, is only tested.
@@ -112,20 +118,17 @@ that several of them share.
     was shown all of these numbers is only tested.
 12. **A step leaves a clock's face plus its correction the same,** and its correction at 0. What its
     island tells others doesn't change. No route or job moves a face by day in any other way.
-13. **A step changes only the clock that was named,** and nothing else of that island or any other. The
+
+    **A step changes only the clock that was named,** and nothing else of that island or any other. The
     clock keeps its trim, age, bias, fault and holdover. **No clock is stepped twice in a day.** A clock
     refuses a step just when it has been stepped already, its correction isn't positive, or the step would
-    break rule 15, and then nothing changes. That it can be stepped again the next day is only tested.
-14. **The server library is always told to ask for the password** when it deletes an account, however new
-    the session. That it then refuses a wrong or missing one, and deletes nothing, is only tested.
-15. **By day, no route or job puts a face more than 5,400 ticks past the late end of its `holdover`,** or
+    go too far, and then nothing changes. That it can be stepped again the next day is only tested.
+
+    **By day, no route or job puts a face more than 5,400 ticks past the late end of its `holdover`,** or
     past the face that it had if it has none. That this leaves it within a day's correction of the true
     time is only tested.
-16. **An island votes with the narrowest of its current readings, and never with another.** A reading is
-    always current if its island gave the same answer when it was last asked. **A change that's small
-    enough to hide in the round trips may go unnoticed.** Such a change leaves the margin the same, and
-    moves the time by at most the two readings' round trips together. That a tie goes to the later reading
-    is only tested.
+13. **The server library is always told to ask for the password** when it deletes an account, however new
+    the session. That it then refuses a wrong or missing one, and deletes nothing, is only tested.
 
 **Deleting is done in small steps,** of at most 500 outcomes, and a deleted game stays in the queue
 until it has none left. That those steps succeed when memory is full is only tested.
@@ -138,7 +141,8 @@ until it has none left. That those steps succeed when memory is full is only tes
   was sent, and that an accepted step is saved. It's also only tested that an island shows each clock's
   saved `age`, `correction` and `trim`, and a report its `error`, `rate` and `spoiled_by`.
 - **They're about accounts, not people.** Someone with two accounts gets two allowances and two votes.
-  A host can play in their own game from a second account, knowing the spoil.
+  A host can play in their own game from a second account, knowing the spoil. A player who deletes their
+  account can rejoin afresh. A host can't approve or remove a player, or change the invitation.
 - **Rule 7 allows clues.** A clock's face is meant to be one, and what's left of a large correction gives
   the true time to within 2,000 ticks. src/secrecy.stet lists the fields that may be known. The proof
   wouldn't notice a secret being copied into one of those, other than `bias` and `holdover`, or into a
