@@ -12,50 +12,13 @@ import server/scenarios {
 }
 import ./clocks
 import ./game { Game }
+import ./scenes/helpers {
+  Class, anns_quartz, claim_json, is_refused, leave, log_in, sign_up, start_game,
+}
 import ./state { State }
 import ./ranges
 
 fn with_server(scenario: fn()) { scenarios.run(main, scenario) }
-
-fn sign_up(name: Str) -> TestClient {
-  as_user(name).with_login(anonymous().post("/join", "name={name}&password={name}+password", :form))
-}
-
-fn log_in(name: Str) -> TestClient {
-  as_user(name)
-    .with_login(anonymous().post("/login", "name={name}&password={name}+password", :form))
-}
-
-fn leave(member: TestClient, password: Str) -> Reply {
-  member.call("DELETE", "/me", json.object().put("password", password).finish())
-}
-
-// A game, with the path that its routes begin with.
-data Class { host: TestClient, path: Text, invitation: Text }
-
-fn start_game(host: TestClient, settings: Str = `{"title":"Spring class"}`) -> Class {
-  started = host.post("/games", settings)
-  Class { host, path: "/games/{started.text_at("id")}", invitation: started.text_at("invitation") }
-}
-
-fn Class.join(self, player: TestClient, name: Str) -> Reply {
-  player.post("/islands", json.object().put("invitation", @invitation).put("name", name).finish())
-}
-
-// Signs up a player, whose island has their name.
-fn Class.new_player(self, name: Str) -> TestClient {
-  player = sign_up(name)
-  expect @join(player, name).status() == 201
-  player
-}
-
-fn Class.ask(self, player: TestClient, from: Str) -> Reply {
-  player.post("{@path}/readings", json.object().put("from", from).finish())
-}
-
-fn Class.end_day(self, today: Int) -> Reply {
-  @host.post("{@path}/nights", json.object().put("day", today).finish())
-}
 
 test "anyone can read the guide, whose tables match the game" with scenarios {
   with_server(() => {
@@ -305,14 +268,6 @@ test "a correction replaces the last one, and doesn't make the face jump" with s
   })
 }
 
-fn Class.correct(self, player: TestClient, kind: Str, correction: Int) -> Reply {
-  player.patch("{@path}/clocks/{kind}", json.object().put("correction", correction).finish())
-}
-
-fn Class.step(self, player: TestClient, kind: Str) -> Reply {
-  player.post("{@path}/clocks/{kind}/step", "")
-}
-
 fn cannot_step(reply: Reply, why: Str) -> Bool {
   reply.status() == 409
     and reply.text_at("error") == "cannot_step"
@@ -552,25 +507,6 @@ test "a claim is a whole number of ticks around one of your own clocks" with sce
     expect ann.put(path, `{"clock":"maser","margin":1}`).status() == 404
     expect ann.get("{class.path}/island").json_at("claim") == `{"clock":"pendulum","margin":80}`
   })
-}
-
-fn claim_json(kind: Str, margin: Int, for_day: Int? = none) -> Text {
-  body = json.object().put("clock", kind).put("margin", margin)
-  if for_day is some(number) { body.put("day", number).finish() } else { body.finish() }
-}
-
-fn Class.make_claim(
-  self,
-  player: TestClient,
-  kind: Str,
-  margin: Int,
-  for_day: Int? = none,
-) -> Reply {
-  player.put("{@path}/claim", claim_json(kind, margin, for_day))
-}
-
-fn is_refused(reply: Reply, status: Int, code: Str) -> Bool {
-  reply.status() == status and reply.text_at("error") == code
 }
 
 test "a claim for a day that isn't today is refused, and the earlier one stands" with scenarios {
@@ -1067,8 +1003,6 @@ test "a budget that's read as night falls is wholly one day's or the next's" wit
     expect [first.body, ann.get(path).body].has(replies[1].body)
   })
 }
-
-const anns_quartz = `{"island":"ann","clock":"quartz","rate":-4000}`
 
 test "a spoil starts after tonight's scores, and is named in tomorrow's" with scenarios {
   with_server(() => {

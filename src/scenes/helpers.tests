@@ -1,0 +1,73 @@
+// The requests that scenes share. A scene runs the real server on a simulated network, disk and
+// clock.
+import json
+import server/scenarios { Reply, TestClient, anonymous, as_user }
+
+pub fn sign_up(name: Str) -> TestClient {
+  as_user(name).with_login(anonymous().post("/join", "name={name}&password={name}+password", :form))
+}
+
+pub fn log_in(name: Str) -> TestClient {
+  as_user(name)
+    .with_login(anonymous().post("/login", "name={name}&password={name}+password", :form))
+}
+
+pub fn leave(member: TestClient, password: Str) -> Reply {
+  member.call("DELETE", "/me", json.object().put("password", password).finish())
+}
+
+pub fn is_refused(reply: Reply, status: Int, code: Str) -> Bool {
+  reply.status() == status and reply.text_at("error") == code
+}
+
+// A game, with the path that its routes begin with.
+pub data Class { host: TestClient, path: Text, invitation: Text }
+
+pub fn start_game(host: TestClient, settings: Str = `{"title":"Spring class"}`) -> Class {
+  started = host.post("/games", settings)
+  Class { host, path: "/games/{started.text_at("id")}", invitation: started.text_at("invitation") }
+}
+
+pub fn Class.join(self, player: TestClient, name: Str) -> Reply {
+  player.post("/islands", json.object().put("invitation", @invitation).put("name", name).finish())
+}
+
+// Signs up a player, whose island has their name.
+pub fn Class.new_player(self, name: Str) -> TestClient {
+  player = sign_up(name)
+  expect @join(player, name).status() == 201
+  player
+}
+
+pub fn Class.ask(self, player: TestClient, from: Str) -> Reply {
+  player.post("{@path}/readings", json.object().put("from", from).finish())
+}
+
+pub fn Class.correct(self, player: TestClient, kind: Str, correction: Int) -> Reply {
+  player.patch("{@path}/clocks/{kind}", json.object().put("correction", correction).finish())
+}
+
+pub fn Class.step(self, player: TestClient, kind: Str) -> Reply {
+  player.post("{@path}/clocks/{kind}/step", "")
+}
+
+pub fn claim_json(kind: Str, margin: Int, for_day: Int? = none) -> Text {
+  body = json.object().put("clock", kind).put("margin", margin)
+  if for_day is some(number) { body.put("day", number).finish() } else { body.finish() }
+}
+
+pub fn Class.make_claim(
+  self,
+  player: TestClient,
+  kind: Str,
+  margin: Int,
+  for_day: Int? = none,
+) -> Reply {
+  player.put("{@path}/claim", claim_json(kind, margin, for_day))
+}
+
+pub const anns_quartz = `{"island":"ann","clock":"quartz","rate":-4000}`
+
+pub fn Class.end_day(self, today: Int) -> Reply {
+  @host.post("{@path}/nights", json.object().put("day", today).finish())
+}
