@@ -64,9 +64,7 @@ fn offer_key(member: TestClient, key: Str) -> Reply {
 }
 
 fn needs_key(reply: Reply) -> Bool {
-  reply.status() == 403
-    and reply.text_at("error") == "hosting_key_needed"
-    and not reply.contains(the_key)
+  is_refused(reply, 403, "hosting_key_needed") and not reply.contains(the_key)
 }
 
 test "once a hosting key is set, it's needed to start a game, and for nothing else" with scenarios {
@@ -173,10 +171,10 @@ test "an invitation gives a player one island with three clocks" with scenarios 
     expect ann.get("{class.path}/island").int_at("clocks.size") == 3
     expect bo.get("{class.path}/island").status() == 404
 
-    expect class.join(ann, "second").text_at("error") == "already_joined"
-    expect class.join(class.host, "hana").text_at("error") == "is_host"
-    expect class.join(bo, "ann").text_at("error") == "name_taken"
-    expect class.join(bo, "gannet").text_at("error") == "name_taken"
+    expect is_refused(class.join(ann, "second"), 409, "already_joined")
+    expect is_refused(class.join(class.host, "hana"), 403, "is_host")
+    expect is_refused(class.join(bo, "ann"), 409, "name_taken")
+    expect is_refused(class.join(bo, "gannet"), 409, "name_taken")
     expect class.join(bo, "Ann").status() == 400
     expect Class { ..class, invitation: "guess" }.join(bo, "bo").status() == 404
   })
@@ -253,14 +251,14 @@ test "a correction replaces the last one, and doesn't make the face jump" with s
     class = start_game(sign_up("hana"))
     ann = class.new_player("ann")
     face = ann.get("{class.path}/island").int_at("clocks.1.face")
-    quartz = "{class.path}/clocks/quartz"
-    expect ann.patch(quartz, `{"correction":-900,"trim":40}`).status() == 200
-    expect ann.patch(quartz, `{"correction":-700}`).status() == 200
+    expect class.correct(ann, "quartz", -900, trim: 40).status() == 200
+    expect class.correct(ann, "quartz", -700).status() == 200
 
     island = ann.get("{class.path}/island")
     expect island.int_at("clocks.1.face") == face
     expect island.int_at("clocks.1.correction") == -700 and island.int_at("clocks.1.trim") == 40
 
+    quartz = "{class.path}/clocks/quartz"
     expect ann.patch(quartz, `{"correction":0.5}`).status() == 400
     expect ann.patch(quartz, `{"trim":-43201}`).status() == 400
     expect ann.patch("{class.path}/clocks/maser", `{"trim":1}`).status() == 404
@@ -269,9 +267,7 @@ test "a correction replaces the last one, and doesn't make the face jump" with s
 }
 
 fn cannot_step(reply: Reply, why: Str) -> Bool {
-  reply.status() == 409
-    and reply.text_at("error") == "cannot_step"
-    and reply.text_at("message").contains(why)
+  is_refused(reply, 409, "cannot_step") and reply.text_at("message").contains(why)
 }
 
 test "a step puts in one clock's correction, and leaves the rest of the island" with scenarios {
@@ -280,9 +276,7 @@ test "a step puts in one clock's correction, and leaves the rest of the island" 
     ann = class.new_player("ann")
     _ = class.ask(ann, "gannet")
     kinds = ["pendulum", "quartz", "chronometer"]
-    for kind in kinds {
-      _ = ann.patch("{class.path}/clocks/{kind}", `{"correction":5000,"trim":40}`)
-    }
+    for kind in kinds { _ = class.correct(ann, kind, 5_000, trim: 40) }
 
     for at, kind in kinds {
       (before, clock) = (ann.get("{class.path}/island"), "clocks.{at}")
@@ -413,15 +407,13 @@ test "a step is for a player's own clock, in a game that isn't over" with scenar
     class = start_game(sign_up("hana"), `{"title":"a","nights":1}`)
     ann = class.new_player("ann")
     _ = class.correct(ann, "quartz", 900_000)
-    by_host = class.step(class.host, "quartz")
-    expect by_host.status() == 403 and by_host.text_at("error") == "is_host"
+    expect is_refused(class.step(class.host, "quartz"), 403, "is_host")
     expect class.step(sign_up("bo"), "quartz").status() == 404
     expect class.step(anonymous(), "quartz").status() == 401
     for kind in ["maser", "sundial"] { expect class.step(ann, kind).status() == 404 }
 
     _ = class.end_day(1)
-    too_late = class.step(ann, "quartz")
-    expect too_late.status() == 409 and too_late.text_at("error") == "game_over"
+    expect is_refused(class.step(ann, "quartz"), 409, "game_over")
   })
 }
 
@@ -483,7 +475,7 @@ test "a step doesn't change what an island tells its neighbors" with scenarios {
   with_server(() => {
     class = start_game(sign_up("hana"))
     (ann, bo) = (class.new_player("ann"), class.new_player("bo"))
-    _ = bo.put("{class.path}/claim", `{"clock":"pendulum","margin":100}`)
+    _ = class.make_claim(bo, "pendulum", 100)
     set_to = class.correct(bo, "pendulum", 5_000).int_at("clocks.0.face") + 5_000
     before = class.ask(ann, "bo")
     expect class.step(bo, "pendulum").status() == 200
@@ -500,11 +492,10 @@ test "a claim is a whole number of ticks around one of your own clocks" with sce
   with_server(() => {
     class = start_game(sign_up("hana"))
     ann = class.new_player("ann")
-    path = "{class.path}/claim"
-    expect ann.put(path, `{"clock":"pendulum","margin":80}`).status() == 200
-    expect ann.put(path, `{"clock":"pendulum","margin":-1}`).status() == 400
-    expect ann.put(path, `{"clock":"pendulum","margin":1.5}`).status() == 400
-    expect ann.put(path, `{"clock":"maser","margin":1}`).status() == 404
+    expect class.make_claim(ann, "pendulum", 80).status() == 200
+    expect class.make_claim(ann, "pendulum", -1).status() == 400
+    expect ann.put("{class.path}/claim", `{"clock":"pendulum","margin":1.5}`).status() == 400
+    expect class.make_claim(ann, "maser", 1).status() == 404
     expect ann.get("{class.path}/island").json_at("claim") == `{"clock":"pendulum","margin":80}`
   })
 }
@@ -583,8 +574,8 @@ test "a reading is the other island's claim, widened by the whole round trip" wi
   with_server(() => {
     class = start_game(sign_up("hana"))
     (ann, bo) = (class.new_player("ann"), class.new_player("bo"))
-    _ = bo.put("{class.path}/claim", `{"clock":"pendulum","margin":80}`)
-    face = bo.patch("{class.path}/clocks/pendulum", `{"correction":9000}`).int_at("clocks.0.face")
+    _ = class.make_claim(bo, "pendulum", 80)
+    face = class.correct(bo, "pendulum", 9_000).int_at("clocks.0.face")
 
     reading = class.ask(ann, "bo")
     (earliest, latest) = (reading.int_at("range.earliest"), reading.int_at("range.latest"))
@@ -636,7 +627,7 @@ test "a liar has one vote however often they're asked, and is outvoted" with sce
   with_server(() => {
     class = start_game(sign_up("hana"))
     (ann, bo) = (class.new_player("ann"), class.new_player("bo"))
-    _ = bo.patch("{class.path}/clocks/quartz", `{"correction":900000}`)
+    _ = class.correct(bo, "quartz", 900_000)
     expect ann.get("{class.path}/island").json_at("agreement") == "null"
 
     for name in ["bo", "bo", "bo", "gannet"] { _ = class.ask(ann, name) }
@@ -656,8 +647,7 @@ test "a liar has one vote however often they're asked, and is outvoted" with sce
 
 // Has a player's island answer with this time and margin.
 fn Class.answer_with(self, player: TestClient, time: Int, margin: Int) {
-  claimed = json.object().put("clock", "quartz").put("margin", margin).finish()
-  face = player.put("{@path}/claim", claimed).int_at("clocks.1.face")
+  face = @make_claim(player, "quartz", margin).int_at("clocks.1.face")
   _ = @correct(player, "quartz", time - face)
 }
 
@@ -684,8 +674,7 @@ test "answers that were withdrawn don't outvote a lighthouse" with scenarios {
     expect ann.get("{class.path}/island").body == island.body
     expect ann.get("{class.path}/budget").body == budget.body
 
-    safe = json.object().put("clock", "quartz").put("margin", budget.int_at("clocks.1.safe_margin"))
-    _ = ann.put("{class.path}/claim", safe.finish())
+    _ = class.make_claim(ann, "quartz", budget.int_at("clocks.1.safe_margin"))
     expect class.end_day(1).json_at("islands.1.is_hit") == "true"
   })
 }
@@ -695,15 +684,14 @@ test "a correction is suggested only if it would be accepted" with scenarios {
     class = start_game(sign_up("hana"))
     (ann, bo) = (class.new_player("ann"), class.new_player("bo"))
     lie = each(-86_400_000, 86_400_000)
-    _ = bo.patch("{class.path}/clocks/quartz", json.object().put("correction", lie).finish())
+    _ = class.correct(bo, "quartz", lie)
     _ = class.ask(ann, "bo")
 
     island = ann.get("{class.path}/island")
     middle = (island.int_at("agreement.best.earliest") + island.int_at("agreement.best.latest")) / 2
     for at, kind in ["pendulum", "quartz", "chronometer"] {
       needed = middle - island.int_at("clocks.{at}.face")
-      reply =
-        ann.patch("{class.path}/clocks/{kind}", json.object().put("correction", needed).finish())
+      reply = class.correct(ann, kind, needed)
       expect island.json_at("clocks.{at}.suggested_correction")
         == if reply.status() == 200 { "{needed}" } else { "null" }
     }
@@ -719,11 +707,7 @@ test "a liar who overlaps pulls `best` aside, and `majority` still holds the tru
     ends = honest.map(reading => reading.int_at("range.latest")).sorted()
 
     // Bo's range begins just before the lighthouses stop agreeing.
-    face = bo.put("{class.path}/claim", `{"clock":"quartz","margin":900}`).int_at("clocks.1.face")
-    _ = bo.patch(
-      "{class.path}/clocks/quartz",
-      json.object().put("correction", ends[0] + 900 - face).finish(),
-    )
+    class.answer_with(bo, ends[0] + 900, margin: 900)
     lie = class.ask(ann, "bo").int_at("range.earliest")
 
     island = ann.get("{class.path}/island")
@@ -743,12 +727,8 @@ test "no correction is suggested to a time between two places that tie" with sce
     gannet = class.ask(ann, "gannet")
 
     // Bo is 4,000 ticks fast and sure of himself. Cy's margin covers both him and gannet.
-    face = bo.put("{class.path}/claim", `{"clock":"quartz","margin":50}`).int_at("clocks.1.face")
-    _ = bo.patch(
-      "{class.path}/clocks/quartz",
-      json.object().put("correction", gannet.int_at("range.earliest") + 4_000 - face).finish(),
-    )
-    _ = cy.put("{class.path}/claim", `{"clock":"quartz","margin":20000}`)
+    class.answer_with(bo, gannet.int_at("range.earliest") + 4_000, margin: 50)
+    _ = class.make_claim(cy, "quartz", 20_000)
     fast = class.ask(ann, "bo")
     _ = class.ask(ann, "cy")
 
@@ -775,13 +755,10 @@ test "a night scores each claim, feeds in corrections and renews the allowance" 
     (ann, abe) = (class.new_player("ann"), class.new_player("abe"))
     for name in ["gannet", "petrel", "albatross"] { _ = class.ask(ann, name) }
     correction = ann.get("{class.path}/island").int_at("clocks.1.suggested_correction")
-    _ = ann.patch(
-      "{class.path}/clocks/quartz",
-      json.object().put("correction", correction).finish(),
-    )
-    _ = ann.put("{class.path}/claim", `{"clock":"quartz","margin":450}`)
-    _ = abe.patch("{class.path}/clocks/quartz", `{"correction":-86400000}`)
-    _ = abe.put("{class.path}/claim", `{"clock":"quartz","margin":0}`)
+    _ = class.correct(ann, "quartz", correction)
+    _ = class.make_claim(ann, "quartz", 450)
+    _ = class.correct(abe, "quartz", -86_400_000)
+    _ = class.make_claim(abe, "quartz", 0)
     expect ann.get("{class.path}/nights/1").status() == 404
 
     night = class.end_day(1)
@@ -804,7 +781,7 @@ test "the standings put the best first, and players who tie share a place" with 
     class = start_game(sign_up("hana"))
     abe = class.new_player("abe")
     for name in ["cy", "bo"] { _ = class.new_player(name) }
-    _ = abe.put("{class.path}/claim", `{"clock":"quartz","margin":86400000}`)
+    _ = class.make_claim(abe, "quartz", 86_400_000)
     _ = class.end_day(1)
     expect abe.get(class.path).json_at("standings")
       == `[{"place":1,"name":"bo","score":10},{"place":1,"name":"cy","score":10},`
@@ -832,7 +809,7 @@ test "what players do as night falls counts wholly for one day or the next" with
     (ann, bo) = (class.new_player("ann"), class.new_player("bo"))
     replies = simulate(only: [], () => tasks.map_index(3, i => match i {
       0 => class.end_day(1)
-      1 => ann.put("{class.path}/claim", `{"clock":"quartz","margin":9950}`)
+      1 => class.make_claim(ann, "quartz", 9_950)
       else => class.ask(bo, "ann")
     }))
 
@@ -856,7 +833,7 @@ test "night falls by itself, until the game is over" with scenarios {
     expect ann.get(class.path).int_at("day") == 1
     wait(2m)
     expect ann.get(class.path).int_at("day") == 2
-    expect class.end_day(1).text_at("error") == "not_today"
+    expect is_refused(class.end_day(1), 409, "not_today")
     wait(5h)
     expect ann.get(class.path).int_at("nights_scored") == 2
     expect ann.get(class.path).json_at("day_ends_at") == "null"
@@ -965,12 +942,11 @@ test "a budget is for a player whose game isn't over, and costs them nothing" wi
 
     for is_over in [false, true] {
       if is_over { _ = class.end_day(1) }
-      refused = class.host.get(path)
-      expect refused.status() == 403 and refused.text_at("error") == "is_host"
+      expect is_refused(class.host.get(path), 403, "is_host")
       expect bo.get(path).status() == 404 and anonymous().get(path).status() == 401
     }
 
-    expect ann.get(path).status() == 409 and ann.get(path).text_at("error") == "game_over"
+    expect is_refused(ann.get(path), 409, "game_over")
   })
 }
 
@@ -979,7 +955,7 @@ test "a budget is the same after a restart" with scenarios {
     class = start_game(sign_up("hana"))
     ann = class.new_player("ann")
     _ = class.end_day(1)
-    _ = ann.patch("{class.path}/clocks/quartz", `{"correction":-602,"trim":-568}`)
+    _ = class.correct(ann, "quartz", -602, trim: -568)
     shown = ann.get("{class.path}/budget")
     expect shown.json_at("clocks.1.safe_margin") != "null"
     kill()
@@ -1043,7 +1019,7 @@ test "a spoil needs a real clock and a day to act in, and can be called off" wit
     expect class.host.put(path, anns_quartz).status() == 200
     expect class.host.delete(path).status() == 204
     _ = class.end_day(1)
-    expect class.host.put(path, anns_quartz).text_at("error") == "last_day"
+    expect is_refused(class.host.put(path, anns_quartz), 409, "last_day")
     expect not class.end_day(2).contains("spoiled_by")
   })
 }
@@ -1087,7 +1063,7 @@ test "on the day that a spoil is at work, the other players can't tell" with sce
     (ann, bo) = (class.new_player("ann"), class.new_player("bo"))
 
     // Ann answers by her claimed clock, so Bo hears nothing of her quartz.
-    _ = ann.put("{class.path}/claim", `{"clock":"pendulum","margin":5000}`)
+    _ = class.make_claim(ann, "pendulum", 5_000)
     _ = worlds.secretly(
       owner: ann,
       outsiders: [bo, anonymous()],
@@ -1144,8 +1120,8 @@ test "nothing but its face tells a player that their own clock is spoiled" with 
     )
 
     _ = class.ask(bo, "ann")
-    _ = ann.put("{class.path}/claim", `{"clock":"quartz","margin":9}`)
-    _ = ann.patch("{class.path}/clocks/quartz", `{"correction":9,"trim":9}`)
+    _ = class.make_claim(ann, "quartz", 9)
+    _ = class.correct(ann, "quartz", 9, trim: 9)
     expect class.step(ann, "quartz").status() == 200
   })
 }
@@ -1180,8 +1156,8 @@ test "nothing but the clocks tells anyone the true time before nightfall" with s
     expect class.join(cy, "cy").status() == 201 and leave(cy, "cy password").status() == 204
     wait(1m)
     _ = class.ask(ann, "gannet")
-    _ = ann.put("{class.path}/claim", `{"clock":"quartz","margin":9}`)
-    _ = ann.patch("{class.path}/clocks/quartz", `{"correction":9,"trim":9}`)
+    _ = class.make_claim(ann, "quartz", 9)
+    _ = class.correct(ann, "quartz", 9, trim: 9)
     expect class.step(ann, "quartz").status() == 200
   })
 }
@@ -1227,7 +1203,7 @@ test "a game that's over can be read, but not played" with scenarios {
   with_server(() => {
     class = start_game(sign_up("hana"), `{"title":"a","nights":1}`)
     ann = class.new_player("ann")
-    expect class.end_day(2).text_at("error") == "not_today"
+    expect is_refused(class.end_day(2), 409, "not_today")
     expect class.end_day(1).status() == 201
     expect ann.get("{class.path}/island").json_at("day") == "null"
     for refused in [
@@ -1235,9 +1211,9 @@ test "a game that's over can be read, but not played" with scenarios {
       class.ask(ann, "gannet"),
       class.join(sign_up("bo"), "bo"),
       ann.patch("{class.path}/clocks/quartz", `{"trim":1}`),
-      ann.put("{class.path}/claim", `{"clock":"quartz","margin":1}`),
+      class.make_claim(ann, "quartz", 1),
     ] {
-      expect refused.text_at("error") == "game_over"
+      expect is_refused(refused, 409, "game_over")
     }
   })
 }
@@ -1308,7 +1284,7 @@ test "an old session needs the password to delete the account" with scenarios {
     ann = sign_up("ann")
     wait(day)
     expect ann.delete("/me").status() == 403
-    expect ann.call("DELETE", "/me", `{"password":"ann password"}`).status() == 204
+    expect leave(ann, "ann password").status() == 204
   })
 }
 
@@ -1366,7 +1342,7 @@ fn set_up_customer(name: Str) -> Customer {
   }
 
   _ = class.ask(player, "gannet")
-  _ = player.patch("{class.path}/clocks/quartz", `{"correction":-5,"trim":3}`)
+  _ = class.correct(player, "quartz", -5, trim: 3)
   for kind in ["pendulum", "chronometer"] { _ = class.correct(player, kind, 7) }
   _ = class.step(player, "pendulum")
 
@@ -1512,13 +1488,9 @@ fn check_by_hand(class: Class, ann: TestClient, bo: TestClient, moves: [Move]) {
   for move in moves {
     done = match move {
       :ask(source) => class.ask(ann, source.name)
-      :adjust(clock, correction, trim) => ann.patch(
-        "{class.path}/clocks/{clock.name}",
-        json.object().put("correction", correction).put("trim", trim).finish(),
-      )
+      :adjust(clock, correction, trim) => class.correct(ann, clock.name, correction, trim)
       :step(clock) => class.step(ann, clock.name)
-      :lie(ticks) =>
-        bo.patch("{class.path}/clocks/quartz", json.object().put("correction", ticks).finish())
+      :lie(ticks) => class.correct(bo, "quartz", ticks)
       :spoil(clock, rate) => class.host.put(
         "{class.path}/spoil",
         json.object().put("island", "ann").put("clock", clock.name).put("rate", rate).finish(),

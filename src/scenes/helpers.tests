@@ -43,8 +43,17 @@ pub fn Class.ask(self, player: TestClient, from: Str) -> Reply {
   player.post("{@path}/readings", json.object().put("from", from).finish())
 }
 
-pub fn Class.correct(self, player: TestClient, kind: Str, correction: Int) -> Reply {
-  player.patch("{@path}/clocks/{kind}", json.object().put("correction", correction).finish())
+// With no `trim`, the request leaves that field out.
+pub fn Class.correct(
+  self,
+  player: TestClient,
+  kind: Str,
+  correction: Int,
+  trim: Int? = none,
+) -> Reply {
+  var body = json.object().put("correction", correction)
+  if trim is some(rate) { body = body.put("trim", rate) }
+  player.patch("{@path}/clocks/{kind}", body.finish())
 }
 
 pub fn Class.step(self, player: TestClient, kind: Str) -> Reply {
