@@ -13,7 +13,7 @@ import server/scenarios {
 import ./clocks
 import ./game { Game }
 import ./scenes/helpers {
-  Class, anns_quartz, claim_json, is_refused, leave, log_in, sign_up, start_game,
+  Class, claim_json, is_refused, leave, log_in, restart, sign_up, spoil_json, start_game,
 }
 import ./state { State }
 import ./ranges
@@ -40,8 +40,7 @@ test "a game is started once for each idempotency key, even after a crash" with 
     hana = sign_up("hana").with_header("idempotency-key", "k")
     first = hana.post("/games", `{"title":"Spring class"}`)
     expect first.status() == 201 and first.int_at("settings.allowance") == 6
-    kill()
-    start([])
+    restart()
     expect hana.post("/games", `{"title":"Spring class"}`).text_at("id") == first.text_at("id")
   })
 }
@@ -142,7 +141,7 @@ test "a host who has only the old key can run their game, but not start another"
     expect needs_key(class.host.post("/games", `{"title":"a"}`))
     expect offer_key(sign_up("ivo"), "une-clé-toute-neuve").status() == 201
 
-    expect class.host.put("{class.path}/spoil", anns_quartz).status() == 200
+    expect class.spoil("ann", "quartz", -4_000).status() == 200
     expect class.end_day(1).status() == 201 and class.host.delete(class.path).status() == 204
   })
 }
@@ -168,8 +167,8 @@ test "an invitation gives a player one island with three clocks" with scenarios 
   with_server(() => {
     class = start_game(sign_up("hana"))
     (ann, bo) = (class.new_player("ann"), sign_up("bo"))
-    expect ann.get("{class.path}/island").int_at("clocks.size") == 3
-    expect bo.get("{class.path}/island").status() == 404
+    expect class.island(ann).int_at("clocks.size") == 3
+    expect class.island(bo).status() == 404
 
     expect is_refused(class.join(ann, "second"), 409, "already_joined")
     expect is_refused(class.join(class.host, "hana"), 403, "is_host")
@@ -224,8 +223,7 @@ test "a deleted game's nights are hidden at once, and erased even after a crash"
     for today in 1..=170 { _ = long.end_day(today) }
     expect hana.delete(long.path).status() == 204
     expect hana.get("{long.path}/nights/170").status() == 404
-    kill()
-    start([])
+    restart()
     wait(1s)
     expect stored_rows("outcomes").size == 3 and stored_rows("sweeps").is_empty()
     expect hana.get("{other.path}/nights/1").status() == 200
@@ -250,11 +248,11 @@ test "a correction replaces the last one, and doesn't make the face jump" with s
   with_server(() => {
     class = start_game(sign_up("hana"))
     ann = class.new_player("ann")
-    face = ann.get("{class.path}/island").int_at("clocks.1.face")
+    face = class.island(ann).int_at("clocks.1.face")
     expect class.correct(ann, "quartz", -900, trim: 40).status() == 200
     expect class.correct(ann, "quartz", -700).status() == 200
 
-    island = ann.get("{class.path}/island")
+    island = class.island(ann)
     expect island.int_at("clocks.1.face") == face
     expect island.int_at("clocks.1.correction") == -700 and island.int_at("clocks.1.trim") == 40
 
@@ -279,7 +277,7 @@ test "a step puts in one clock's correction, and leaves the rest of the island" 
     for kind in kinds { _ = class.correct(ann, kind, 5_000, trim: 40) }
 
     for at, kind in kinds {
-      (before, clock) = (ann.get("{class.path}/island"), "clocks.{at}")
+      (before, clock) = (class.island(ann), "clocks.{at}")
       expected = json.object()
         .put("kind", kind)
         .put("face", before.int_at("{clock}.face") + 5_000)
@@ -292,7 +290,7 @@ test "a step puts in one clock's correction, and leaves the rest of the island" 
       stepped = class.step(ann, kind)
       expect stepped.status() == 200
       expect stepped.body == before.body.replace(before.json_at(clock), expected)
-      expect ann.get("{class.path}/island").body == stepped.body
+      expect class.island(ann).body == stepped.body
     }
   })
 }
@@ -304,7 +302,7 @@ test "a step with no correction, or a negative one, is refused and costs nothing
     for (correction, why) in [(0, "no correction"), (-1, "backward"), (-86_400_000, "backward")] {
       before = class.correct(ann, "quartz", correction)
       expect cannot_step(class.step(ann, "quartz"), why)
-      expect ann.get("{class.path}/island").body == before.body
+      expect class.island(ann).body == before.body
     }
 
     _ = class.correct(ann, "quartz", 450)
@@ -319,7 +317,7 @@ test "on a player's first day, a step is at most 5,400 ticks" with scenarios {
     ann = class.new_player("ann")
     before = class.correct(ann, "quartz", 5_401)
     expect cannot_step(class.step(ann, "quartz"), "no holdover")
-    expect ann.get("{class.path}/island").body == before.body
+    expect class.island(ann).body == before.body
 
     face = class.correct(ann, "quartz", 5_400).int_at("clocks.1.face")
     expect class.step(ann, "quartz").int_at("clocks.1.face") == face + 5_400
@@ -331,11 +329,11 @@ test "after that, a step ends at most 5,400 ticks past the holdover" with scenar
     class = start_game(sign_up("hana"))
     ann = class.new_player("ann")
     _ = class.end_day(1)
-    furthest = ann.get("{class.path}/budget").int_at("clocks.1.holdover.latest") + 5_400
-    face = ann.get("{class.path}/island").int_at("clocks.1.face")
+    furthest = class.budget(ann).int_at("clocks.1.holdover.latest") + 5_400
+    face = class.island(ann).int_at("clocks.1.face")
     before = class.correct(ann, "quartz", furthest + 1 - face)
     expect cannot_step(class.step(ann, "quartz"), "past its holdover")
-    expect ann.get("{class.path}/island").body == before.body
+    expect class.island(ann).body == before.body
 
     _ = class.correct(ann, "quartz", furthest - face)
     expect class.step(ann, "quartz").int_at("clocks.1.face") == furthest
@@ -349,12 +347,12 @@ test "a clock that's far behind is stepped to the lighthouses' time, though it's
     ann = class.new_player("ann")
     _ = ann.patch("{class.path}/clocks/quartz", `{"trim":-3800}`)
     for today in 1..=9 { _ = class.end_day(today) }
-    _ = class.host.put("{class.path}/spoil", anns_quartz.replace("4000", "5000"))
+    _ = class.spoil("ann", "quartz", -5_000)
     _ = class.end_day(10)
     for name in ["gannet", "petrel", "albatross"] { _ = class.ask(ann, name) }
-    expect ann.get("{class.path}/budget").json_at("clocks.1.is_suspect") == "true"
+    expect class.budget(ann).json_at("clocks.1.is_suspect") == "true"
 
-    suggested = ann.get("{class.path}/island").int_at("clocks.1.suggested_correction")
+    suggested = class.island(ann).int_at("clocks.1.suggested_correction")
     face = class.correct(ann, "quartz", suggested).int_at("clocks.1.face")
     expect suggested > 30_000
     expect class.step(ann, "quartz").int_at("clocks.1.face") == face + suggested
@@ -371,12 +369,12 @@ test "two liars can't talk a player into a step that would ruin their clock" wit
     }
 
     for name in ["bo", "cy", "gannet"] { _ = class.ask(ann, name) }
-    suggested = ann.get("{class.path}/island").int_at("clocks.1.suggested_correction")
+    suggested = class.island(ann).int_at("clocks.1.suggested_correction")
 
     before = class.correct(ann, "quartz", suggested)
     expect before.int_at("clocks.1.correction") > 9_900_000
     expect cannot_step(class.step(ann, "quartz"), "5,400")
-    expect ann.get("{class.path}/island").body == before.body
+    expect class.island(ann).body == before.body
   })
 }
 
@@ -389,10 +387,9 @@ test "each clock is stepped once a day, even after a restart" with scenarios {
 
     before = class.correct(ann, "quartz", 30)
     expect cannot_step(class.step(ann, "quartz"), "already been stepped")
-    kill()
-    start([])
+    restart()
     expect cannot_step(class.step(ann, "quartz"), "already been stepped")
-    expect ann.get("{class.path}/island").body == before.body
+    expect class.island(ann).body == before.body
 
     _ = class.correct(ann, "pendulum", 5_000)
     expect class.step(ann, "pendulum").status() == 200
@@ -429,7 +426,7 @@ test "a repeat of a step gets the same reply, and moves nothing" with scenarios 
     before = class.correct(ann, "chronometer", 30)
     repeat = class.step(retrier, "chronometer")
     expect repeat.status() == 200 and repeat.body == first.body
-    expect ann.get("{class.path}/island").body == before.body
+    expect class.island(ann).body == before.body
   })
 }
 
@@ -445,7 +442,7 @@ test "whatever fails, steps that come at once move a clock once" with scenarios 
 
     again = class.step(ann, "quartz")
     expect (replies + [again]).count(reply => reply.end is :status(200)) <= 1
-    expect ann.get("{class.path}/island").int_at("clocks.1.face") == face + 450
+    expect class.island(ann).int_at("clocks.1.face") == face + 450
   })
 }
 
@@ -496,7 +493,7 @@ test "a claim is a whole number of ticks around one of your own clocks" with sce
     expect class.make_claim(ann, "pendulum", -1).status() == 400
     expect ann.put("{class.path}/claim", `{"clock":"pendulum","margin":1.5}`).status() == 400
     expect class.make_claim(ann, "maser", 1).status() == 404
-    expect ann.get("{class.path}/island").json_at("claim") == `{"clock":"pendulum","margin":80}`
+    expect class.island(ann).json_at("claim") == `{"clock":"pendulum","margin":80}`
   })
 }
 
@@ -506,7 +503,7 @@ test "a claim for a day that isn't today is refused, and the earlier one stands"
     ann = class.new_player("ann")
     first = `{"clock":"quartz","margin":300}`
     expect class.make_claim(ann, "quartz", 300, 1).status() == 200
-    expect ann.get("{class.path}/island").json_at("claim") == first
+    expect class.island(ann).json_at("claim") == first
 
     _ = class.end_day(1)
     for other in [1, 3] {
@@ -592,7 +589,7 @@ test "a request that's refused costs no allowance" with scenarios {
     expect class.ask(ann, "ann").status() == 400
     expect class.ask(ann, "atlantis").status() == 404
     expect class.ask(class.host, "ann").status() == 403
-    expect ann.get("{class.path}/island").int_at("readings_left") == 6
+    expect class.island(ann).int_at("readings_left") == 6
   })
 }
 
@@ -602,7 +599,7 @@ test "requests that come at once can't overspend the allowance" with scenarios {
     ann = class.new_player("ann")
     statuses = simulate(only: [], () => tasks.map_index(4, _ => class.ask(ann, "gannet").status()))
     expect statuses.sorted() == [201, 201, 409, 409]
-    expect ann.get("{class.path}/island").int_at("readings_left") == 0
+    expect class.island(ann).int_at("readings_left") == 0
   })
 }
 
@@ -613,13 +610,13 @@ test "whatever fails, a reading that arrived is kept, and a retry costs nothing"
     tries = List.filled_by(2, i => ann.with_header("idempotency-key", "key-{i}"))
     replies = simulate(() => tasks.map_index(2, i => class.ask(tries[i], "gannet")))
 
-    saved = ann.get("{class.path}/island")
+    saved = class.island(ann)
     for reply in replies {
       if reply.end is :status(201) { expect saved.contains(reply.body) }
     }
 
     for client in tries { expect class.ask(client, "gannet").status() == 201 }
-    expect ann.get("{class.path}/island").int_at("readings_left") == 4
+    expect class.island(ann).int_at("readings_left") == 4
   })
 }
 
@@ -628,16 +625,16 @@ test "a liar has one vote however often they're asked, and is outvoted" with sce
     class = start_game(sign_up("hana"))
     (ann, bo) = (class.new_player("ann"), class.new_player("bo"))
     _ = class.correct(bo, "quartz", 900_000)
-    expect ann.get("{class.path}/island").json_at("agreement") == "null"
+    expect class.island(ann).json_at("agreement") == "null"
 
     for name in ["bo", "bo", "bo", "gannet"] { _ = class.ask(ann, name) }
-    split = ann.get("{class.path}/island")
+    split = class.island(ann)
     expect split.int_at("agreement.asked") == 2 and split.int_at("agreement.votes") == 1
     expect split.json_at("agreement.majority") == "null"
     expect split.json_at("clocks.0.suggested_correction") == "null"
 
     _ = class.ask(ann, "petrel")
-    island = ann.get("{class.path}/island")
+    island = class.island(ann)
     expect island.int_at("agreement.votes") == 2
       and island.json_at("agreement.outvoted") == `["bo"]`
     expect island.int_at("clocks.0.face") + island.int_at("clocks.0.suggested_correction")
@@ -661,18 +658,17 @@ test "answers that were withdrawn don't outvote a lighthouse" with scenarios {
     for (off_by, margin, outvoted) in [(2_000, 100, `["gannet"]`), (0, 200, "[]")] {
       for neighbor in [mull, iona] { class.answer_with(neighbor, time + off_by, margin) }
       for name in ["mull", "iona"] { _ = class.ask(ann, name) }
-      expect ann.get("{class.path}/island").json_at("agreement.outvoted") == outvoted
+      expect class.island(ann).json_at("agreement.outvoted") == outvoted
     }
 
-    (island, budget) = (ann.get("{class.path}/island"), ann.get("{class.path}/budget"))
+    (island, budget) = (class.island(ann), class.budget(ann))
     expect island.int_at("agreement.asked") == 3 and island.int_at("agreement.votes") == 3
     expect island.json_at("agreement.best") == gannet.json_at("range")
     expect island.int_at("clocks.1.face") + island.int_at("clocks.1.suggested_correction") == time
     expect island.int_at("readings.size") == 5 and island.int_at("readings_left") == 1
-    kill()
-    start([])
-    expect ann.get("{class.path}/island").body == island.body
-    expect ann.get("{class.path}/budget").body == budget.body
+    restart()
+    expect class.island(ann).body == island.body
+    expect class.budget(ann).body == budget.body
 
     _ = class.make_claim(ann, "quartz", budget.int_at("clocks.1.safe_margin"))
     expect class.end_day(1).json_at("islands.1.is_hit") == "true"
@@ -687,7 +683,7 @@ test "a correction is suggested only if it would be accepted" with scenarios {
     _ = class.correct(bo, "quartz", lie)
     _ = class.ask(ann, "bo")
 
-    island = ann.get("{class.path}/island")
+    island = class.island(ann)
     middle = (island.int_at("agreement.best.earliest") + island.int_at("agreement.best.latest")) / 2
     for at, kind in ["pendulum", "quartz", "chronometer"] {
       needed = middle - island.int_at("clocks.{at}.face")
@@ -710,7 +706,7 @@ test "a liar who overlaps pulls `best` aside, and `majority` still holds the tru
     class.answer_with(bo, ends[0] + 900, margin: 900)
     lie = class.ask(ann, "bo").int_at("range.earliest")
 
-    island = ann.get("{class.path}/island")
+    island = class.island(ann)
     expect lie > starts[1] and island.int_at("agreement.votes") == 3
     expect island.json_at("agreement.best")
       == json.encode(ranges.Range { earliest: lie, latest: ends[0] })
@@ -732,7 +728,7 @@ test "no correction is suggested to a time between two places that tie" with sce
     fast = class.ask(ann, "bo")
     _ = class.ask(ann, "cy")
 
-    tied = ann.get("{class.path}/island")
+    tied = class.island(ann)
     expect tied.int_at("agreement.votes") == 2 and tied.json_at("agreement.outvoted") == "[]"
     expect tied.int_at("agreement.best.earliest") == gannet.int_at("range.earliest")
     expect tied.int_at("agreement.best.latest") == fast.int_at("range.latest")
@@ -743,7 +739,7 @@ test "no correction is suggested to a time between two places that tie" with sce
 
     // Asking another island settles it.
     _ = class.ask(ann, "petrel")
-    settled = ann.get("{class.path}/island")
+    settled = class.island(ann)
     time = settled.int_at("clocks.1.face") + settled.int_at("clocks.1.suggested_correction")
     expect gannet.int_at("range.earliest") <= time <= gannet.int_at("range.latest")
   })
@@ -754,7 +750,7 @@ test "a night scores each claim, feeds in corrections and renews the allowance" 
     class = start_game(sign_up("hana"))
     (ann, abe) = (class.new_player("ann"), class.new_player("abe"))
     for name in ["gannet", "petrel", "albatross"] { _ = class.ask(ann, name) }
-    correction = ann.get("{class.path}/island").int_at("clocks.1.suggested_correction")
+    correction = class.island(ann).int_at("clocks.1.suggested_correction")
     _ = class.correct(ann, "quartz", correction)
     _ = class.make_claim(ann, "quartz", 450)
     _ = class.correct(abe, "quartz", -86_400_000)
@@ -770,7 +766,7 @@ test "a night scores each claim, feeds in corrections and renews the allowance" 
       == night.int_at("true_time") + night.int_at("islands.2.clocks.1.error") - 450
     expect ann.get("{class.path}/nights/1").body == night.body
 
-    island = ann.get("{class.path}/island")
+    island = class.island(ann)
     expect island.int_at("day") == 2 and island.int_at("score") == 100
     expect island.int_at("readings_left") == 6 and island.int_at("clocks.1.correction") == 0
   })
@@ -798,7 +794,7 @@ test "whatever fails, a day ends once" with scenarios {
 
     again = class.end_day(1)
     expect (replies + [again]).count(reply => reply.end is :status(201)) <= 1
-    island = ann.get("{class.path}/island")
+    island = class.island(ann)
     expect island.int_at("day") == 2 and island.int_at("score") == 10
   })
 }
@@ -814,13 +810,13 @@ test "what players do as night falls counts wholly for one day or the next" with
     }))
 
     was_in_time = replies[1].int_at("day") == 1
-    island = ann.get("{class.path}/island")
+    island = class.island(ann)
     expect island.int_at("score") == if was_in_time { 5 } else { 10 }
     expect island.int_at("claim.margin") == 9_950 and island.int_at("day") == 2
 
     // A reading about the second sunset is kept, and one about the first isn't.
     is_for_today = replies[2].int_at("range.earliest") > replies[0].int_at("true_time")
-    expect bo.get("{class.path}/island").int_at("readings.size") == Int(is_for_today)
+    expect class.island(bo).int_at("readings.size") == Int(is_for_today)
   })
 }
 
@@ -869,7 +865,7 @@ test "a date that was 20 days ahead costs one night, and stalls no game" with sc
     (hana, path, ann) = (classes[0].host, classes[0].path, classes[0].new_player("ann"))
     move_clock(20 * day)
     wait(2m)
-    expect hana.put("{path}/spoil", anns_quartz).status() == 200
+    expect classes[0].spoil("ann", "quartz", -4_000).status() == 200
     _ = classes[0].ask(ann, "gannet")
     (island, night) = (ann.get("{path}/island"), ann.get("{path}/nights/1"))
 
@@ -882,7 +878,7 @@ test "a date that was 20 days ahead costs one night, and stalls no game" with sc
       expect class.today() == 2 and class.day_ends_at() <= date() + 1h
     }
 
-    expect hana.get("{path}/spoil").json_at("spoil") == anns_quartz
+    expect hana.get("{path}/spoil").json_at("spoil") == spoil_json("ann", "quartz", -4_000)
     expect ann.get("{path}/island").body == island.body
     expect ann.get("{path}/nights/1").body == night.body
 
@@ -936,17 +932,17 @@ test "a budget is for a player whose game isn't over, and costs them nothing" wi
   with_server(() => {
     class = start_game(sign_up("hana"), `{"title":"a","nights":1}`)
     (ann, bo) = (class.new_player("ann"), sign_up("bo"))
-    (path, island) = ("{class.path}/budget", ann.get("{class.path}/island"))
-    expect ann.get(path).json_at("clocks.1.bias") == `{"least":-800,"most":800}`
-    expect ann.get("{class.path}/island").body == island.body
+    island = class.island(ann)
+    expect class.budget(ann).json_at("clocks.1.bias") == `{"least":-800,"most":800}`
+    expect class.island(ann).body == island.body
 
     for is_over in [false, true] {
       if is_over { _ = class.end_day(1) }
-      expect is_refused(class.host.get(path), 403, "is_host")
-      expect bo.get(path).status() == 404 and anonymous().get(path).status() == 401
+      expect is_refused(class.budget(class.host), 403, "is_host")
+      expect class.budget(bo).status() == 404 and class.budget(anonymous()).status() == 401
     }
 
-    expect is_refused(ann.get(path), 409, "game_over")
+    expect is_refused(class.budget(ann), 409, "game_over")
   })
 }
 
@@ -956,27 +952,26 @@ test "a budget is the same after a restart" with scenarios {
     ann = class.new_player("ann")
     _ = class.end_day(1)
     _ = class.correct(ann, "quartz", -602, trim: -568)
-    shown = ann.get("{class.path}/budget")
+    shown = class.budget(ann)
     expect shown.json_at("clocks.1.safe_margin") != "null"
-    kill()
-    start([])
-    expect ann.get("{class.path}/budget").body == shown.body
+    restart()
+    expect class.budget(ann).body == shown.body
   })
 }
 
 test "a budget that's read as night falls is wholly one day's or the next's" with scenarios {
   with_server(() => {
     class = start_game(sign_up("hana"))
-    (ann, path) = (class.new_player("ann"), "{class.path}/budget")
+    ann = class.new_player("ann")
     _ = class.ask(ann, "gannet")
-    first = ann.get(path)
+    first = class.budget(ann)
     replies = simulate(only: [], () => tasks.map_index(2, i => if i == 0 {
       class.end_day(1)
     } else {
-      ann.get(path)
+      class.budget(ann)
     }))
 
-    expect [first.body, ann.get(path).body].has(replies[1].body)
+    expect [first.body, class.budget(ann).body].has(replies[1].body)
   })
 }
 
@@ -984,8 +979,9 @@ test "a spoil starts after tonight's scores, and is named in tomorrow's" with sc
   with_server(() => {
     class = start_game(sign_up("hana"))
     ann = class.new_player("ann")
-    expect class.host.put("{class.path}/spoil", anns_quartz).status() == 200
-    expect class.host.get("{class.path}/spoil").json_at("spoil") == anns_quartz
+    expect class.spoil("ann", "quartz", -4_000).status() == 200
+    expect class.host.get("{class.path}/spoil").json_at("spoil")
+      == spoil_json("ann", "quartz", -4_000)
     expect ann.get("{class.path}/spoil").status() == 403
 
     (first, second, third) = (class.end_day(1), class.end_day(2), class.end_day(3))
@@ -1000,7 +996,7 @@ test "a spoiled clock steps as any other does, and stays spoiled" with scenarios
   with_server(() => {
     class = start_game(sign_up("hana"))
     ann = class.new_player("ann")
-    _ = class.host.put("{class.path}/spoil", anns_quartz.replace("4000", "5000"))
+    _ = class.spoil("ann", "quartz", -5_000)
     _ = class.end_day(1)
     face = class.correct(ann, "quartz", 4_400).int_at("clocks.1.face")
     expect class.step(ann, "quartz").int_at("clocks.1.face") == face + 4_400
@@ -1011,15 +1007,14 @@ test "a spoiled clock steps as any other does, and stays spoiled" with scenarios
 test "a spoil needs a real clock and a day to act in, and can be called off" with scenarios {
   with_server(() => {
     class = start_game(sign_up("hana"), `{"title":"a","nights":2}`)
-    path = "{class.path}/spoil"
-    expect class.host.put(path, anns_quartz).status() == 404
+    expect class.spoil("ann", "quartz", -4_000).status() == 404
     _ = class.new_player("ann")
-    expect class.host.put(path, anns_quartz.replace("quartz", "maser")).status() == 404
-    expect class.host.put(path, anns_quartz.replace("4000", "5001")).status() == 400
-    expect class.host.put(path, anns_quartz).status() == 200
-    expect class.host.delete(path).status() == 204
+    expect class.spoil("ann", "maser", -4_000).status() == 404
+    expect class.spoil("ann", "quartz", -5_001).status() == 400
+    expect class.spoil("ann", "quartz", -4_000).status() == 200
+    expect class.host.delete("{class.path}/spoil").status() == 204
     _ = class.end_day(1)
-    expect is_refused(class.host.put(path, anns_quartz), 409, "last_day")
+    expect is_refused(class.spoil("ann", "quartz", -4_000), 409, "last_day")
     expect not class.end_day(2).contains("spoiled_by")
   })
 }
@@ -1028,7 +1023,7 @@ test "a spoil doesn't pass to a newcomer who takes the name of a player who left
   with_server(() => {
     class = start_game(sign_up("hana"))
     ann = class.new_player("ann")
-    expect class.host.put("{class.path}/spoil", anns_quartz).status() == 200
+    expect class.spoil("ann", "quartz", -4_000).status() == 200
     expect leave(ann, "ann password").status() == 204
     wait(1m)
     expect class.join(sign_up("bo"), "ann").status() == 201
@@ -1048,7 +1043,7 @@ test "no player can tell that a spoil has been ordered" with scenarios {
     _ = worlds.secretly(
       owner: class.host,
       outsiders: [ann, anonymous()],
-      () => class.host.put("{class.path}/spoil", anns_quartz),
+      () => class.spoil("ann", "quartz", -4_000),
     )
 
     _ = class.correct(ann, "quartz", 9)
@@ -1067,7 +1062,7 @@ test "on the day that a spoil is at work, the other players can't tell" with sce
     _ = worlds.secretly(
       owner: ann,
       outsiders: [bo, anonymous()],
-      () => class.host.put("{class.path}/spoil", anns_quartz),
+      () => class.spoil("ann", "quartz", -4_000),
     )
 
     _ = class.end_day(1)
@@ -1111,7 +1106,7 @@ test "nothing but its face tells a player that their own clock is spoiled" with 
       outsiders: [ann, bo],
       () => {
         plant_fault(-4_000)
-        class.host.put("{class.path}/spoil", anns_quartz)
+        class.spoil("ann", "quartz", -4_000)
       },
       () => {
         plant_fault(0)
@@ -1179,14 +1174,14 @@ test "a player whose clock is spoiled is sent these fields, and no others" with 
   with_server(() => {
     class = start_game(sign_up("hana"))
     ann = class.new_player("ann")
-    _ = class.host.put("{class.path}/spoil", anns_quartz)
+    _ = class.spoil("ann", "quartz", -4_000)
     _ = class.end_day(1)
     expect fields_of(class.ask(ann, "gannet")) == "from round_trip said earliest latest range"
-    expect fields_of(ann.get("{class.path}/island"))
+    expect fields_of(class.island(ann))
       == "game name day score forecast clocks kind face age correction trim suggested_correction "
         + "claim clock margin readings_left readings from round_trip said earliest latest range "
         + "agreement asked votes best places majority outvoted"
-    expect fields_of(ann.get("{class.path}/budget"))
+    expect fields_of(class.budget(ann))
       == "clocks kind bias least most rate suggested_trim holdover earliest latest is_suspect "
         + "error safe_margin"
     expect fields_of(ann.get(class.path))
@@ -1205,7 +1200,7 @@ test "a game that's over can be read, but not played" with scenarios {
     ann = class.new_player("ann")
     expect is_refused(class.end_day(2), 409, "not_today")
     expect class.end_day(1).status() == 201
-    expect ann.get("{class.path}/island").json_at("day") == "null"
+    expect class.island(ann).json_at("day") == "null"
     for refused in [
       class.end_day(2),
       class.ask(ann, "gannet"),
@@ -1335,10 +1330,7 @@ fn set_up_customer(name: Str) -> Customer {
     ("{name}-player", "quartz"),
     ("{name}-player", "chronometer"),
   ] {
-    _ = host.put(
-      "{class.path}/spoil",
-      json.object().put("island", island).put("clock", clock).put("rate", 900).finish(),
-    )
+    _ = class.spoil(island, clock, 900)
   }
 
   _ = class.ask(player, "gannet")
@@ -1483,7 +1475,7 @@ type Move =
 
 // Ann makes these moves, or the others do, and after each one she checks her budget by hand.
 fn check_by_hand(class: Class, ann: TestClient, bo: TestClient, moves: [Move]) {
-  var pencils = new_pencils(), island = ann.get("{class.path}/island")
+  var pencils = new_pencils(), island = class.island(ann)
   var stepped_today = List<Own>()
   for move in moves {
     done = match move {
@@ -1491,10 +1483,7 @@ fn check_by_hand(class: Class, ann: TestClient, bo: TestClient, moves: [Move]) {
       :adjust(clock, correction, trim) => class.correct(ann, clock.name, correction, trim)
       :step(clock) => class.step(ann, clock.name)
       :lie(ticks) => class.correct(bo, "quartz", ticks)
-      :spoil(clock, rate) => class.host.put(
-        "{class.path}/spoil",
-        json.object().put("island", "ann").put("clock", clock.name).put("rate", rate).finish(),
-      )
+      :spoil(clock, rate) => class.spoil("ann", clock.name, rate)
       :night => class.end_day(island.int_at("day"))
     }
 
@@ -1508,8 +1497,8 @@ fn check_by_hand(class: Class, ann: TestClient, bo: TestClient, moves: [Move]) {
     }
 
     if move is :night { stepped_today.clear() }
-    before = replace(edit island, ann.get("{class.path}/island"))
-    budget = ann.get("{class.path}/budget")
+    before = replace(edit island, class.island(ann))
+    budget = class.budget(ann)
     for at, edit pencil in pencils {
       if move is :night { pencil.read_night(before, done, island, "clocks.{at}") }
       pencil.check(budget, island, "clocks.{at}")

@@ -1,7 +1,13 @@
 // The requests that scenes share. A scene runs the real server on a simulated network, disk and
 // clock.
 import json
-import server/scenarios { Reply, TestClient, anonymous, as_user }
+import server/scenarios { Reply, TestClient, anonymous, as_user, kill, start }
+
+// Kills the server, and starts it again on the same disk.
+pub fn restart() {
+  kill()
+  start([])
+}
 
 pub fn sign_up(name: Str) -> TestClient {
   as_user(name).with_login(anonymous().post("/join", "name={name}&password={name}+password", :form))
@@ -39,6 +45,10 @@ pub fn Class.new_player(self, name: Str) -> TestClient {
   player
 }
 
+pub fn Class.island(self, player: TestClient) -> Reply { player.get("{@path}/island") }
+
+pub fn Class.budget(self, player: TestClient) -> Reply { player.get("{@path}/budget") }
+
 pub fn Class.ask(self, player: TestClient, from: Str) -> Reply {
   player.post("{@path}/readings", json.object().put("from", from).finish())
 }
@@ -75,7 +85,13 @@ pub fn Class.make_claim(
   player.put("{@path}/claim", claim_json(kind, margin, for_day))
 }
 
-pub const anns_quartz = `{"island":"ann","clock":"quartz","rate":-4000}`
+pub fn spoil_json(island: Str, kind: Str, rate: Int) -> Text {
+  json.object().put("island", island).put("clock", kind).put("rate", rate).finish()
+}
+
+pub fn Class.spoil(self, island: Str, kind: Str, rate: Int) -> Reply {
+  @host.put("{@path}/spoil", spoil_json(island, kind, rate))
+}
 
 pub fn Class.end_day(self, today: Int) -> Reply {
   @host.post("{@path}/nights", json.object().put("day", today).finish())
