@@ -2,7 +2,7 @@ fn range(earliest: Tick, latest: Tick) -> Range { Range { earliest, latest } }
 
 expect find([]) is none
 
-test "one that's far off is outvoted" {
+test "a range that's far off is outvoted" {
   expect find([range(8, 12), range(90, 95), range(11, 13)])
     == Agreement { votes: 2, best: range(11, 12), places: [range(11, 12)], majority: range(11, 12) }
 }
@@ -33,7 +33,7 @@ test "places may lie at the very ends of time" {
 
 type Small = Int where 0 <= it <= 12
 
-test "matches counting the votes for every tick" (ends: List<(Small, Small)>) {
+test "the agreement matches counting the votes for every tick" (ends: List<(Small, Small)>) {
   given = ends.map(((a, b)) => range(min(a, b), max(a, b)))
   var tally = List.filled(13, 0)
   for one in given {

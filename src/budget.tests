@@ -1,4 +1,5 @@
-// These run real islands, with luck that's chosen to give the ticket's numbers.
+// These run real islands, with luck that's chosen so that each number can be checked by hand
+// against GUIDE.md. Some are its own examples.
 import ./clocks { Fault }
 import ./islands { Claim, Island, evening }
 

@@ -100,7 +100,8 @@ fn offer_raw_key(token: Str, key: [u8]) -> Reply {
   reply
 }
 
-test "a malformed key is ignored if none is set, and is otherwise just wrong" with scenarios {
+test "a malformed hosting key is ignored if none is set, and is otherwise just wrong"
+    with scenarios {
   with_server(() => {
     token = anonymous().post("/join", "name=hana&password=hana+password", :form).text_at("token")
     empty_binary_and_doubled: List<List<u8>> = [
@@ -119,7 +120,7 @@ test "a malformed key is ignored if none is set, and is otherwise just wrong" wi
   })
 }
 
-test "the key is checked before the body, and on a repeat too" with scenarios {
+test "the hosting key is checked before the body, and on a repeat too" with scenarios {
   scenarios.run(main, settings: ["HOSTING_KEY={the_key}"], () => {
     hana = sign_up("hana")
     expect needs_key(hana.post("/games", `{"title":" "}`))
@@ -133,7 +134,8 @@ test "the key is checked before the body, and on a repeat too" with scenarios {
   })
 }
 
-test "a host who has only the old key can run their game, but not start another" with scenarios {
+test "a host who has only the old hosting key can run their game, but not start another"
+    with scenarios {
   scenarios.run(main, settings: ["HOSTING_KEY={the_key}"], () => {
     class = start_game(sign_up("hana").with_header("Hosting-Key", the_key))
     _ = class.new_player("ann")
@@ -230,7 +232,7 @@ test "a deleted game's nights are hidden at once, and erased even after a crash"
   })
 }
 
-test "they're erased even if the game was deleted under a wrong date" with scenarios {
+test "a game's nights are erased even if it was deleted under a wrong date" with scenarios {
   with_server(() => {
     long = start_game(sign_up("hana"), `{"title":"a","nights":365}`)
     for today in 1..=365 { _ = long.end_day(today) }
@@ -324,7 +326,7 @@ test "on a player's first day, a step is at most 5,400 ticks" with scenarios {
   })
 }
 
-test "after that, a step ends at most 5,400 ticks past the holdover" with scenarios {
+test "once a clock has a holdover, a step ends at most 5,400 ticks past it" with scenarios {
   with_server(() => {
     class = start_game(sign_up("hana"))
     ann = class.new_player("ann")
@@ -582,7 +584,7 @@ test "a reading is the other island's claim, widened by the whole round trip" wi
   })
 }
 
-test "a request that's refused costs no allowance" with scenarios {
+test "a reading that's refused costs no allowance" with scenarios {
   with_server(() => {
     class = start_game(sign_up("hana"))
     ann = class.new_player("ann")
@@ -1369,7 +1371,7 @@ test "no sequence of requests breaks a rule" (seed: request_search.Seed) with sc
 }
 
 // What a player writes down about a clock, to work out its budget by hand. This is a model of the
-// ticket's words, so it uses none of the server's code. The first five are the guide's table.
+// guide's words, so it uses none of the server's code. The first five are the guide's table.
 data Pencil {
   kind: Text,
   per_degree: Int,
@@ -1517,7 +1519,7 @@ test "a player can work out their budget from what they're shown" (moves: Moves)
   })
 }
 
-test "so can one who joins on day 5, and meets a spoil, a liar and a huge correction"
+test "a late joiner can work out their budget, through a spoil, a liar and a huge correction"
     with scenarios {
   with_server(() => {
     class = start_game(sign_up("hana"), roomy)
@@ -1530,7 +1532,7 @@ test "so can one who joins on day 5, and meets a spoil, a liar and a huge correc
   })
 }
 
-test "so can one who steps a spoiled clock, and another whose correction is partly in"
+test "a budget can be worked out after stepping a spoiled clock, or one that's partly corrected"
     with scenarios {
   with_server(() => {
     class = start_game(sign_up("hana"), roomy)
