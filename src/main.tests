@@ -4,21 +4,28 @@ import tasks
 import server/access_test { Customer }
 import server/request_search
 import server/rules
-import server/two_worlds
 import server/scenarios {
-  Reply, TestClient, anonymous, as_user, becomes_true, checkpoint, close, connect_to,
-  count_writes_containing, day, kill, main_host, move_clock, run_command, start, stored_rows, wait,
-  write_bytes,
+  Reply, TestClient, anonymous, as_user, becomes_true, day, kill, main_host, move_clock, start,
+  wait,
 }
+import server/two_worlds
 import ./clocks
 import ./game { Game }
+import ./ranges
+import ./state { State }
 import ./scenes/helpers {
   Class, claim_json, is_refused, leave, log_in, restart, sign_up, spoil_json, start_game,
 }
-import ./state { State }
-import ./ranges
 
-fn with_server(scenario: fn()) { scenarios.run(main, scenario) }
+pub fn with_server(scene: fn()) { scenarios.run(main, scene) }
+
+// Each setting is a variable, as in "NAME=value".
+pub fn with_settings(variables: [Str], scene: fn()) {
+  scenarios.run(main, settings: variables, scene)
+}
+
+// The scene calls `start` itself.
+pub fn with_stopped_server(scene: fn()) { scenarios.run(main, autostart: false, scene) }
 
 test "anyone can read the guide, whose tables match the game" with scenarios {
   with_server(() => {
@@ -32,217 +39,6 @@ test "anyone can read the guide, whose tables match the game" with scenarios {
     margins: List<ranges.Span> = [0, 25, 50, 200, 450, 5_000]
     points = margins.map(margin => "{ranges.points(ranges.around(0, margin), 0)}")
     expect page.contains("| Points | {points.join(" | ")} | {ranges.miss_points} |")
-  })
-}
-
-test "a game is started once for each idempotency key, even after a crash" with scenarios {
-  with_server(() => {
-    hana = sign_up("hana").with_header("idempotency-key", "k")
-    first = hana.post("/games", `{"title":"Spring class"}`)
-    expect first.status() == 201 and first.int_at("settings.allowance") == 6
-    restart()
-    expect hana.post("/games", `{"title":"Spring class"}`).text_at("id") == first.text_at("id")
-  })
-}
-
-test "settings that make no sense are refused" with scenarios {
-  with_server(() => {
-    hana = sign_up("hana")
-    for setting in [`"nights":0`, `"nights":366`, `"allowance":0`, `"day_seconds":9`] {
-      expect hana.post("/games", `{"title":"a",` + setting + "}").status() == 400
-    }
-
-    expect hana.post("/games", `{"title":" "}`).status() == 400
-  })
-}
-
-const the_key = "tide-and-time-wait-1"
-
-fn offer_key(member: TestClient, key: Str) -> Reply {
-  member.with_header("Hosting-Key", key).post("/games", `{"title":"a"}`)
-}
-
-fn needs_key(reply: Reply) -> Bool {
-  is_refused(reply, 403, "hosting_key_needed") and not reply.contains(the_key)
-}
-
-test "once a hosting key is set, it's needed to start a game, and for nothing else" with scenarios {
-  with_server(() => {
-    hana = sign_up("hana")
-    class = start_game(hana)
-    expect offer_key(sign_up("ivo"), "anything").status() == 201
-
-    since = checkpoint()
-    start(["HOSTING_KEY={the_key}"])
-    expect needs_key(hana.post("/games", `{"title":"a"}`))
-    for wrong in ["tide-and-time-wait-", "TIDE-AND-TIME-WAIT-1", "tide-and-time-wait-11"] {
-      expect needs_key(offer_key(hana, wrong))
-    }
-
-    expect hana.get("/games").int_at("games.size") == 1
-    started = offer_key(hana, the_key)
-    expect started.status() == 201 and not started.contains(the_key)
-    expect offer_key(anonymous(), the_key).status() == 401
-
-    _ = class.new_player("ann")
-    expect class.end_day(1).status() == 201 and hana.delete(class.path).status() == 204
-    expect since.places_reached(the_key).is_empty() and count_writes_containing(the_key) == 0
-  })
-}
-
-// Tries to start a game with a header that a TestClient can't send.
-fn offer_raw_key(token: Str, key: [u8]) -> Reply {
-  head = "POST /games HTTP/1.1\r\nhost: 127.0.0.1\r\nauthorization: Bearer {token}\r\n"
-    + "content-type: application/json\r\ncontent-length: 13\r\nhosting-key: "
-  connect_to("raw", scenarios.port)
-  reply = write_bytes("raw", concat([head, key, "\r\n\r\n", `{"title":"a"}`]), 1s)
-  close("raw")
-  reply
-}
-
-test "a malformed hosting key is ignored if none is set, and is otherwise just wrong"
-    with scenarios {
-  with_server(() => {
-    token = anonymous().post("/join", "name=hana&password=hana+password", :form).text_at("token")
-    empty_binary_and_doubled: List<List<u8>> = [
-      [],
-      [0xff],
-      concat([the_key, "\r\nhosting-key: ", the_key]),
-    ]
-    for key in empty_binary_and_doubled {
-      expect offer_raw_key(token, key).contains("HTTP/1.1 201")
-    }
-
-    start(["HOSTING_KEY={the_key}"])
-    for key in empty_binary_and_doubled {
-      expect offer_raw_key(token, key).contains("hosting_key_needed")
-    }
-  })
-}
-
-test "the hosting key is checked before the body, and on a repeat too" with scenarios {
-  scenarios.run(main, settings: ["HOSTING_KEY={the_key}"], () => {
-    hana = sign_up("hana")
-    expect needs_key(hana.post("/games", `{"title":" "}`))
-    expect hana.with_header("Hosting-Key", the_key).post("/games", `{"title":" "}`).status() == 400
-
-    retrier = hana.with_header("idempotency-key", "k")
-    expect needs_key(offer_key(retrier, "wrong"))
-    id = offer_key(retrier, the_key).text_at("id")
-    expect needs_key(offer_key(retrier, "wrong"))
-    expect offer_key(retrier, the_key).text_at("id") == id
-  })
-}
-
-test "a host who has only the old hosting key can run their game, but not start another"
-    with scenarios {
-  scenarios.run(main, settings: ["HOSTING_KEY={the_key}"], () => {
-    class = start_game(sign_up("hana").with_header("Hosting-Key", the_key))
-    _ = class.new_player("ann")
-    start(["HOSTING_KEY=une-clé-toute-neuve"])
-    expect needs_key(class.host.post("/games", `{"title":"a"}`))
-    expect offer_key(sign_up("ivo"), "une-clé-toute-neuve").status() == 201
-
-    expect class.spoil("ann", "quartz", -4_000).status() == 200
-    expect class.end_day(1).status() == 201 and class.host.delete(class.path).status() == 204
-  })
-}
-
-test "a hosting key of under 16 characters stops the server before it touches its data"
-    with scenarios {
-  scenarios.run(main, autostart: false, () => {
-    // The last has 16 bytes, but only 15 characters.
-    for short in ["tide-and-time-1", "", "tide-and-tíme-1"] {
-      refused = run_command("HOSTING_KEY={short} DATA=data PORT=8090")
-      expect refused.exit_code == 2 and refused.stderr.contains("HOSTING_KEY")
-      expect not (refused.stdout + refused.stderr).contains("tide")
-    }
-
-    expect main_host().edit_disk(disk => disk.files.is_empty())
-    start(["HOSTING_KEY=tide-and-time-16"])
-    expect anonymous().get("/").status() == 200
-    expect not main_host().edit_disk(disk => disk.files.is_empty())
-  })
-}
-
-test "an invitation gives a player one island with three clocks" with scenarios {
-  with_server(() => {
-    class = start_game(sign_up("hana"))
-    (ann, bo) = (class.new_player("ann"), sign_up("bo"))
-    expect class.island(ann).int_at("clocks.size") == 3
-    expect class.island(bo).status() == 404
-
-    expect is_refused(class.join(ann, "second"), 409, "already_joined")
-    expect is_refused(class.join(class.host, "hana"), 403, "is_host")
-    expect is_refused(class.join(bo, "ann"), 409, "name_taken")
-    expect is_refused(class.join(bo, "gannet"), 409, "name_taken")
-    expect class.join(bo, "Ann").status() == 400
-    expect Class { ..class, invitation: "guess" }.join(bo, "bo").status() == 404
-  })
-}
-
-test "when two players want the same name at once, one gets it" with scenarios {
-  with_server(() => {
-    class = start_game(sign_up("hana"))
-    players = [sign_up("ann"), sign_up("bo")]
-    statuses =
-      simulate(only: [], () => tasks.map_index(2, i => class.join(players[i], "skye").status()))
-    expect statuses.sorted() == [201, 409]
-  })
-}
-
-test "a game is shown to its host and players, and its invitation to the host alone"
-    with scenarios {
-  with_server(() => {
-    class = start_game(sign_up("hana"))
-    (ann, bo) = (class.new_player("ann"), sign_up("bo"))
-    expect class.host.get(class.path).text_at("invitation") == class.invitation
-    expect ann.get(class.path).json_at("lighthouses") == `["albatross","gannet","petrel"]`
-    expect not ann.get(class.path).contains(class.invitation)
-    expect bo.get(class.path).status() == 404
-
-    expect class.host.get("/games").json_at("games.0.is_host") == "true"
-    expect ann.get("/games").json_at("games.0.is_host") == "false"
-    expect bo.get("/games").int_at("games.size") == 0
-  })
-}
-
-test "only its host can delete a game" with scenarios {
-  with_server(() => {
-    class = start_game(sign_up("hana"))
-    ann = class.new_player("ann")
-    expect ann.delete(class.path).status() == 403
-    expect class.host.delete(class.path).status() == 204
-    expect ann.get(class.path).status() == 404 and ann.get("/games").int_at("games.size") == 0
-  })
-}
-
-test "a deleted game's nights are hidden at once, and erased even after a crash" with scenarios {
-  with_server(() => {
-    hana = sign_up("hana")
-    (long, other) = (start_game(hana, `{"title":"a","nights":365}`), start_game(hana))
-    _ = other.end_day(1)
-    for today in 1..=170 { _ = long.end_day(today) }
-    expect hana.delete(long.path).status() == 204
-    expect hana.get("{long.path}/nights/170").status() == 404
-    restart()
-    wait(1s)
-    expect stored_rows("outcomes").size == 3 and stored_rows("sweeps").is_empty()
-    expect hana.get("{other.path}/nights/1").status() == 200
-  })
-}
-
-test "a game's nights are erased even if it was deleted under a wrong date" with scenarios {
-  with_server(() => {
-    long = start_game(sign_up("hana"), `{"title":"a","nights":365}`)
-    for today in 1..=365 { _ = long.end_day(today) }
-    move_clock(20 * day)
-    expect long.host.delete(long.path).status() == 204
-    kill()
-    move_clock(-20 * day)
-    start([])
-    wait(1m)
-    expect stored_rows("outcomes").size == 0 and stored_rows("sweeps").is_empty()
   })
 }
 
@@ -1196,25 +992,6 @@ test "a player whose clock is spoiled is sent these fields, and no others" with 
   })
 }
 
-test "a game that's over can be read, but not played" with scenarios {
-  with_server(() => {
-    class = start_game(sign_up("hana"), `{"title":"a","nights":1}`)
-    ann = class.new_player("ann")
-    expect is_refused(class.end_day(2), 409, "not_today")
-    expect class.end_day(1).status() == 201
-    expect class.island(ann).json_at("day") == "null"
-    for refused in [
-      class.end_day(2),
-      class.ask(ann, "gannet"),
-      class.join(sign_up("bo"), "bo"),
-      ann.patch("{class.path}/clocks/quartz", `{"trim":1}`),
-      class.make_claim(ann, "quartz", 1),
-    ] {
-      expect is_refused(refused, 409, "game_over")
-    }
-  })
-}
-
 // The last build without budgets saved this data in a scene, and sent Ann these replies. Her game
 // is on its fourth day, and she has asked the lighthouses. Never write them again with a later
 // build.
@@ -1224,7 +1001,7 @@ const old_island: Str = embed "before_budgets/replies/island.json"
 const old_night: Str = embed "before_budgets/replies/night.json"
 
 test "a game that was saved before there were budgets carries on" with scenarios {
-  scenarios.run(main, autostart: false, () => {
+  with_stopped_server(() => {
     for (name, bytes) in old_data {
       main_host().edit_disk(disk => disk.write_file("data/{name}", bytes))
     }
@@ -1258,7 +1035,7 @@ const stepless_island: Str = embed "before_steps/replies/island.json"
 const stepless_budget: Str = embed "before_steps/replies/budget.json"
 
 test "a game that was saved before there were steps carries on" with scenarios {
-  scenarios.run(main, autostart: false, () => {
+  with_stopped_server(() => {
     for (name, bytes) in stepless_data {
       main_host().edit_disk(disk => disk.write_file("data/{name}", bytes))
     }
