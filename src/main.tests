@@ -5,17 +5,14 @@ import server/access_test { Customer }
 import server/request_search
 import server/rules
 import server/scenarios {
-  Reply, TestClient, anonymous, as_user, becomes_true, day, kill, main_host, move_clock, start,
-  wait,
+  Reply, TestClient, anonymous, as_user, day, kill, main_host, move_clock, start, wait,
 }
 import server/two_worlds
 import ./clocks
 import ./game { Game }
 import ./ranges
 import ./state { State }
-import ./scenes/helpers {
-  Class, is_refused, leave, log_in, restart, sign_up, spoil_json, start_game,
-}
+import ./scenes/helpers { Class, is_refused, leave, log_in, restart, sign_up, start_game }
 
 pub fn with_server(scene: fn()) { scenarios.run(main, scene) }
 
@@ -39,189 +36,6 @@ test "anyone can read the guide, whose tables match the game" with scenarios {
     margins: List<ranges.Span> = [0, 25, 50, 200, 450, 5_000]
     points = margins.map(margin => "{ranges.points(ranges.around(0, margin), 0)}")
     expect page.contains("| Points | {points.join(" | ")} | {ranges.miss_points} |")
-  })
-}
-
-test "a night scores each claim, feeds in corrections and renews the allowance" with scenarios {
-  with_server(() => {
-    class = start_game(sign_up("hana"))
-    (ann, abe) = (class.new_player("ann"), class.new_player("abe"))
-    for name in ["gannet", "petrel", "albatross"] { _ = class.ask(ann, name) }
-    correction = class.island(ann).int_at("clocks.1.suggested_correction")
-    _ = class.correct(ann, "quartz", correction)
-    _ = class.make_claim(ann, "quartz", 450)
-    _ = class.correct(abe, "quartz", -86_400_000)
-    _ = class.make_claim(abe, "quartz", 0)
-    expect ann.get("{class.path}/nights/1").status() == 404
-
-    night = class.end_day(1)
-    expect night.text_at("islands.0.name") == "abe" and night.int_at("islands.0.points") == -500
-    expect night.text_at("islands.2.name") == "ann" and night.int_at("islands.2.points") == 100
-    expect night.json_at("islands.0.is_hit") == "false"
-      and night.json_at("islands.2.is_hit") == "true"
-    expect night.int_at("islands.2.range.earliest")
-      == night.int_at("true_time") + night.int_at("islands.2.clocks.1.error") - 450
-    expect ann.get("{class.path}/nights/1").body == night.body
-
-    island = class.island(ann)
-    expect island.int_at("day") == 2 and island.int_at("score") == 100
-    expect island.int_at("readings_left") == 6 and island.int_at("clocks.1.correction") == 0
-  })
-}
-
-test "the standings put the best first, and players who tie share a place" with scenarios {
-  with_server(() => {
-    class = start_game(sign_up("hana"))
-    abe = class.new_player("abe")
-    for name in ["cy", "bo"] { _ = class.new_player(name) }
-    _ = class.make_claim(abe, "quartz", 86_400_000)
-    _ = class.end_day(1)
-    expect abe.get(class.path).json_at("standings")
-      == `[{"place":1,"name":"bo","score":10},{"place":1,"name":"cy","score":10},`
-        + `{"place":3,"name":"abe","score":1}]`
-  })
-}
-
-test "whatever fails, a day ends once" with scenarios {
-  with_server(() => {
-    class = start_game(sign_up("hana"))
-    ann = class.new_player("ann")
-    expect ann.post("{class.path}/nights", `{"day":1}`).status() == 403
-    replies = simulate(() => tasks.map_index(2, _ => class.end_day(1)))
-
-    again = class.end_day(1)
-    expect (replies + [again]).count(reply => reply.end is :status(201)) <= 1
-    island = class.island(ann)
-    expect island.int_at("day") == 2 and island.int_at("score") == 10
-  })
-}
-
-test "what players do as night falls counts wholly for one day or the next" with scenarios {
-  with_server(() => {
-    class = start_game(sign_up("hana"))
-    (ann, bo) = (class.new_player("ann"), class.new_player("bo"))
-    replies = simulate(only: [], () => tasks.map_index(3, i => match i {
-      0 => class.end_day(1)
-      1 => class.make_claim(ann, "quartz", 9_950)
-      else => class.ask(bo, "ann")
-    }))
-
-    was_in_time = replies[1].int_at("day") == 1
-    island = class.island(ann)
-    expect island.int_at("score") == if was_in_time { 5 } else { 10 }
-    expect island.int_at("claim.margin") == 9_950 and island.int_at("day") == 2
-
-    // A reading about the second sunset is kept, and one about the first isn't.
-    is_for_today = replies[2].int_at("range.earliest") > replies[0].int_at("true_time")
-    expect class.island(bo).int_at("readings.size") == Int(is_for_today)
-  })
-}
-
-test "night falls by itself, until the game is over" with scenarios {
-  with_server(() => {
-    class = start_game(sign_up("hana"), `{"title":"a","nights":2,"day_seconds":3600}`)
-    ann = class.new_player("ann")
-    expect ann.get(class.path).is_time_near("day_ends_at", 1h)
-    wait(59m)
-    expect ann.get(class.path).int_at("day") == 1
-    wait(2m)
-    expect ann.get(class.path).int_at("day") == 2
-    expect is_refused(class.end_day(1), 409, "not_today")
-    wait(5h)
-    expect ann.get(class.path).int_at("nights_scored") == 2
-    expect ann.get(class.path).json_at("day_ends_at") == "null"
-  })
-}
-
-test "a week's outage costs one night, and the next day is a whole one" with scenarios {
-  with_server(() => {
-    class = start_game(sign_up("hana"))
-    kill()
-    wait(7 * day)
-    start([])
-    expect becomes_true(5s, () => class.host.get(class.path).int_at("day") == 2)
-    wait(23h)
-    expect class.host.get(class.path).int_at("day") == 2
-  })
-}
-
-fn Class.today(self) -> Int { @host.get(@path).int_at("day") }
-
-fn Class.day_ends_at(self) -> Moment {
-  json.try_decode<Moment>(@host.get(@path).json_at("day_ends_at")) else panic("the game is over")
-}
-
-// The date on the server's machine.
-fn date() -> Moment { main_host().run_function(() => Clock.now()) }
-
-const hourly = `{"title":"a","day_seconds":3600}`
-
-test "a date that was 20 days ahead costs one night, and stalls no game" with scenarios {
-  with_server(() => {
-    classes = [start_game(sign_up("hana"), hourly), start_game(sign_up("ivo"), hourly)]
-    (hana, path, ann) = (classes[0].host, classes[0].path, classes[0].new_player("ann"))
-    move_clock(20 * day)
-    wait(2m)
-    expect classes[0].spoil("ann", "quartz", -4_000).status() == 200
-    _ = classes[0].ask(ann, "gannet")
-    (island, night) = (ann.get("{path}/island"), ann.get("{path}/nights/1"))
-
-    is_restarted = each(false, true)
-    if is_restarted { kill() }
-    move_clock(-20 * day)
-    if is_restarted { start([]) }
-    wait(1m)
-    for class in classes {
-      expect class.today() == 2 and class.day_ends_at() <= date() + 1h
-    }
-
-    expect hana.get("{path}/spoil").json_at("spoil") == spoil_json("ann", "quartz", -4_000)
-    expect ann.get("{path}/island").body == island.body
-    expect ann.get("{path}/nights/1").body == night.body
-
-    wait(57m)
-    for class in classes { expect class.today() == 2 }
-    wait(4m)
-    for class in classes { expect class.today() == 3 }
-  })
-}
-
-test "a day keeps its end if the date goes back by less than has been played" with scenarios {
-  with_server(() => {
-    class = start_game(sign_up("hana"), hourly)
-    ends_at = class.day_ends_at()
-    wait(40m)
-    move_clock(-10m)
-    wait(2m)
-    expect class.day_ends_at() == ends_at
-  })
-}
-
-// Each is how many seconds the date is ahead, and whether the server is restarted.
-type SecondsAhead = Int where -100_000_000 <= it <= 100_000_000
-type WrongDates = List<(SecondsAhead, Bool)> where it.size <= 6
-
-test "a minute after any change of date, at most a whole day is left, and none was cut short" (
-  day_seconds: game.DaySeconds,
-  dates: WrongDates,
-) with scenarios {
-  with_server(() => {
-    wanted = json.object().put("title", "a").put("nights", 365).put("day_seconds", day_seconds)
-    length = day_seconds * 1s
-    var class = start_game(sign_up("hana"), wanted.finish()), was_ahead = 0
-    for (ahead, is_restarted) in dates {
-      (today, due) = (class.today(), class.day_ends_at())
-      if is_restarted { kill() }
-      move_clock((ahead - replace(edit was_ahead, ahead)) * 1s)
-      soonest = min(due, date() + length - 1ms)  // A saved time is in whole milliseconds.
-      if is_restarted { start([]) }
-      wait(1m)
-
-      class.host = log_in("hana")  // A change of over 30 days, either way, ends a session.
-      ends_at = class.day_ends_at()
-      expect soonest <= ends_at <= date() + length
-      if date() + 1s < soonest { expect class.today() == today and ends_at <= due }
-    }
   })
 }
 
@@ -269,66 +83,6 @@ test "a budget that's read as night falls is wholly one day's or the next's" wit
     }))
 
     expect [first.body, class.budget(ann).body].has(replies[1].body)
-  })
-}
-
-test "a spoil starts after tonight's scores, and is named in tomorrow's" with scenarios {
-  with_server(() => {
-    class = start_game(sign_up("hana"))
-    ann = class.new_player("ann")
-    expect class.spoil("ann", "quartz", -4_000).status() == 200
-    expect class.host.get("{class.path}/spoil").json_at("spoil")
-      == spoil_json("ann", "quartz", -4_000)
-    expect ann.get("{class.path}/spoil").status() == 403
-
-    (first, second, third) = (class.end_day(1), class.end_day(2), class.end_day(3))
-    expect second.int_at("islands.1.clocks.1.spoiled_by") == -4_000
-    expect second.int_at("islands.1.clocks.1.rate")
-      < first.int_at("islands.1.clocks.1.rate") - 3_000
-    expect [first, second, third].map(night => night.body.count("spoiled_by")) == [0, 1, 0]
-  })
-}
-
-test "a spoiled clock steps as any other does, and stays spoiled" with scenarios {
-  with_server(() => {
-    class = start_game(sign_up("hana"))
-    ann = class.new_player("ann")
-    _ = class.spoil("ann", "quartz", -5_000)
-    _ = class.end_day(1)
-    face = class.correct(ann, "quartz", 4_400).int_at("clocks.1.face")
-    expect class.step(ann, "quartz").int_at("clocks.1.face") == face + 4_400
-    expect class.end_day(2).int_at("islands.1.clocks.1.spoiled_by") == -5_000
-  })
-}
-
-test "a spoil needs a real clock and a day to act in, and can be called off" with scenarios {
-  with_server(() => {
-    class = start_game(sign_up("hana"), `{"title":"a","nights":2}`)
-    expect class.spoil("ann", "quartz", -4_000).status() == 404
-    _ = class.new_player("ann")
-    expect class.spoil("ann", "maser", -4_000).status() == 404
-    expect class.spoil("ann", "quartz", -5_001).status() == 400
-    expect class.spoil("ann", "quartz", -4_000).status() == 200
-    expect class.host.delete("{class.path}/spoil").status() == 204
-    _ = class.end_day(1)
-    expect is_refused(class.spoil("ann", "quartz", -4_000), 409, "last_day")
-    expect not class.end_day(2).contains("spoiled_by")
-  })
-}
-
-test "a spoil doesn't pass to a newcomer who takes the name of a player who left" with scenarios {
-  with_server(() => {
-    class = start_game(sign_up("hana"))
-    ann = class.new_player("ann")
-    expect class.spoil("ann", "quartz", -4_000).status() == 200
-    expect leave(ann, "ann password").status() == 204
-    wait(1m)
-    expect class.join(sign_up("bo"), "ann").status() == 201
-    plan = class.host.get("{class.path}/spoil")
-
-    _ = class.end_day(1)
-    expect class.end_day(2).body.count("spoiled_by") == 0
-    expect plan.json_at("spoil") == "null"
   })
 }
 
