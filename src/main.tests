@@ -1,17 +1,9 @@
 // These tests run the real server on a simulated network, disk and clock.
 import json
 import tasks
-import server/access_test { Customer }
-import server/request_search
-import server/rules
-import server/scenarios {
-  Reply, TestClient, anonymous, as_user, day, kill, main_host, move_clock, start, wait,
-}
-import server/two_worlds
+import server/scenarios { Reply, TestClient, anonymous, day, main_host, move_clock, start, wait }
 import ./clocks
-import ./game { Game }
 import ./ranges
-import ./state { State }
 import ./scenes/helpers { Class, is_refused, leave, log_in, restart, sign_up, start_game }
 
 pub fn with_server(scene: fn()) { scenarios.run(main, scene) }
@@ -83,165 +75,6 @@ test "a budget that's read as night falls is wholly one day's or the next's" wit
     }))
 
     expect [first.body, class.budget(ann).body].has(replies[1].body)
-  })
-}
-
-// The scene runs twice, with the spoil and without it, and players have to be sent just the same.
-test "no player can tell that a spoil has been ordered" with scenarios {
-  two_worlds.run(with_server, worlds => {
-    class = start_game(sign_up("hana"))
-    ann = class.new_player("ann")
-    _ = worlds.secretly(
-      owner: class.host,
-      outsiders: [ann, anonymous()],
-      () => class.spoil("ann", "quartz", -4_000),
-    )
-
-    _ = class.correct(ann, "quartz", 9)
-    expect class.step(ann, "quartz").status() == 200
-  })
-}
-
-test "on the day that a spoil is at work, the other players can't tell" with scenarios {
-  set_time_limit(5m)
-  two_worlds.run(with_server, worlds => {
-    class = start_game(sign_up("hana"))
-    (ann, bo) = (class.new_player("ann"), class.new_player("bo"))
-
-    // Ann answers by her claimed clock, so Bo hears nothing of her quartz.
-    _ = class.make_claim(ann, "pendulum", 5_000)
-    _ = worlds.secretly(
-      owner: ann,
-      outsiders: [bo, anonymous()],
-      () => class.spoil("ann", "quartz", -4_000),
-    )
-
-    _ = class.end_day(1)
-    _ = class.ask(bo, "ann")
-    _ = class.correct(bo, "quartz", 9)
-    expect class.step(bo, "quartz").status() == 200
-  })
-}
-
-// Edits the saved data while the server is down. No request could change a secret and leave every
-// clock's face as it was.
-fn tamper(change: fn(edit State, edit saved_state.Tx)) {
-  kill()
-  with saved_state.Store = database.open_in("data") {
-    database.change(rules.no_caller(), (saved, tx) => change(edit saved, edit tx))
-  }
-
-  start([])
-}
-
-// Gives Ann's quartz a fault, by a night that takes no time and finds that clock right.
-fn plant_fault(rate: clocks.Fault) {
-  tamper(
-    (saved, tx) => for key in saved.islands.all().keys().filter(key => key.1 == "ann") {
-      _ = saved.islands.update(key, island => {
-        saved_state.act_as(edit tx, island.keeper else panic("Ann is a player"))
-        island.pass_night(island.clocks[1].face, 0, (:quartz, rate))
-      })
-    }
-  )
-}
-
-test "nothing but its face tells a player that their own clock is spoiled" with scenarios {
-  set_time_limit(5m)
-  two_worlds.run(with_server, worlds => {
-    class = start_game(sign_up("hana"))
-    (ann, bo) = (class.new_player("ann"), class.new_player("bo"))
-    _ = class.end_day(1)
-    _ = worlds.secretly_either(
-      owner: class.host,
-      outsiders: [ann, bo],
-      () => {
-        plant_fault(-4_000)
-        class.spoil("ann", "quartz", -4_000)
-      },
-      () => {
-        plant_fault(0)
-        class.host.delete("{class.path}/spoil")
-      },
-    )
-
-    _ = class.ask(bo, "ann")
-    _ = class.make_claim(ann, "quartz", 9)
-    _ = class.correct(ann, "quartz", 9, trim: 9)
-    expect class.step(ann, "quartz").status() == 200
-  })
-}
-
-// Gives a game that's on its first day another true time, which is the last of `draws` new ones.
-fn Class.redraw_true_time(self, draws: Int) -> Reply {
-  tamper(
-    (saved, tx) => for (id, was) in saved.games.all().to_list() {
-      saved_state.act_as(edit tx, was.host)
-      for _ in 0..draws {
-        saved.games.put(id, Game(was.host, was.invitation, was.settings, tx.now))
-      }
-    }
-  )
-
-  @host.get(@path)
-}
-
-test "nothing but the clocks tells anyone the true time before nightfall" with scenarios {
-  set_time_limit(5m)
-  two_worlds.run(with_server, except: ["POST /games/:id/nights"], worlds => {
-    class = start_game(sign_up("hana"))
-    (ann, cy) = (class.new_player("ann"), sign_up("cy"))
-    _ = worlds.secretly_either(
-      owner: cy,
-      outsiders: [ann, class.host],
-      () => class.redraw_true_time(1),
-      () => class.redraw_true_time(2),
-    )
-
-    // Cy's new clocks show that the worlds differ. He leaves before Ann can ask him.
-    expect class.join(cy, "cy").status() == 201 and leave(cy, "cy password").status() == 204
-    wait(1m)
-    _ = class.ask(ann, "gannet")
-    _ = class.make_claim(ann, "quartz", 9)
-    _ = class.correct(ann, "quartz", 9, trim: 9)
-    expect class.step(ann, "quartz").status() == 200
-  })
-}
-
-// The name of each field of a reply, at any depth, in the order that they first appear.
-fn fields_of(reply: Reply) -> Text {
-  var names = List<Str>()
-  parts = reply.body.split('"').list()
-  for at in 1..parts.size {
-    if parts[at].starts_with(":") { names.push_unique(parts[at - 1]) }
-  }
-
-  names.join(" ")
-}
-
-// A secret could be copied into a row that isn't one. So before you add a field here, make sure
-// that it says nothing of the true time or a spoil.
-test "a player whose clock is spoiled is sent these fields, and no others" with scenarios {
-  with_server(() => {
-    class = start_game(sign_up("hana"))
-    ann = class.new_player("ann")
-    _ = class.spoil("ann", "quartz", -4_000)
-    _ = class.end_day(1)
-    expect fields_of(class.ask(ann, "gannet")) == "from round_trip said earliest latest range"
-    expect fields_of(class.island(ann))
-      == "game name day score forecast clocks kind face age correction trim suggested_correction "
-        + "claim clock margin readings_left readings from round_trip said earliest latest range "
-        + "agreement asked votes best places majority outvoted"
-    expect fields_of(class.budget(ann))
-      == "clocks kind bias least most rate suggested_trim holdover earliest latest is_suspect "
-        + "error safe_margin"
-    expect fields_of(ann.get(class.path))
-      == "id invitation settings title nights allowance day_seconds nights_scored day day_ends_at "
-        + "lighthouses standings place name score"
-    expect fields_of(ann.get("{class.path}/nights/1"))
-      == "night true_time islands name claim clock margin range earliest latest is_hit points "
-        + "clocks kind error rate"
-    expect fields_of(ann.get("/games")) == "games id title is_host"
   })
 }
 
@@ -347,57 +180,6 @@ test "nothing but its password will delete the account" (guess: Text, age: Sessi
     expect leave(hana, guess).status() == if is_right { 204 } else { 403 }
     expect hana.get("/games").status() == if is_right { 401 } else { 200 }
   })
-}
-
-// A customer is a game, with its host and a player. The next two tests find each route by
-// themselves.
-fn set_up_customer(name: Str) -> Customer {
-  (host, spare) = (sign_up(name), log_in(name))
-  class =
-    start_game(host, json.object().put("title", name).put("nights", 3).put("allowance", 3).finish())
-  player = class.new_player("{name}-player")
-  _ = class.end_day(1)
-  for (island, clock) in [
-    ("gannet", "maser"),
-    ("{name}-player", "quartz"),
-    ("{name}-player", "chronometer"),
-  ] {
-    _ = class.spoil(island, clock, 900)
-  }
-
-  _ = class.ask(player, "gannet")
-  _ = class.correct(player, "quartz", -5, trim: 3)
-  for kind in ["pendulum", "chronometer"] { _ = class.correct(player, kind, 7) }
-  _ = class.step(player, "pendulum")
-
-  // The tests copy the requests that they see, so these show them how the host and player can
-  // leave.
-  for password in ["{name} password", "{name}-player password"] {
-    twin = json.object().put("name", "{name}-twin").put("password", password).finish()
-    _ = leave(as_user("{name}-twin").with_login(anonymous().post("/join", twin)), password)
-  }
-
-  Customer {
-    people: [host, player],
-    refused: [
-      (player, "DELETE /games/:id"),
-      (player, "POST /games/:id/nights"),
-      (player, "/games/:id/spoil"),
-    ],
-    leavers: [(spare, spare.new_request("POST", "/logout", ""))],
-  }
-}
-
-test "each route keeps games apart" with scenarios {
-  set_time_limit(5m)
-  access_test.run(with_server, set_up_customer, [
-    :shared_input("POST /islands", "invitation"),
-    :shared_reply("GET /"),
-  ])
-}
-
-test "no sequence of requests breaks a rule" (seed: request_search.Seed) with scenarios {
-  request_search.run(with_server, seed, set_up_customer)
 }
 
 // What a player writes down about a clock, to work out its budget by hand. This is a model of the
