@@ -1,4 +1,4 @@
-fn range(earliest: Tick, latest: Tick) -> Range { Range { earliest, latest } }
+import ./ranges { range }
 
 expect find([]) is none
 

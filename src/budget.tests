@@ -2,6 +2,7 @@
 // against GUIDE.md. Some are its own examples.
 import ./clocks { Fault }
 import ./islands { Claim, Island, evening }
+import ./ranges { range }
 
 // Each `jitter` in the game has a bound of its own. It draws what's set for that, or else 0.
 shared type Luck { by_bound: Map<Int, Int> = Map() }
@@ -16,8 +17,6 @@ with Random = Luck {}
 fn set_luck(bound: Int, drawn: Int) { Random.by_bound[bound] = drawn }
 
 fn bounds(least: Int, most: Int) -> Bounds { Bounds { least, most } }
-
-fn range(earliest: Int, latest: Int) -> Range { Range { earliest, latest } }
 
 // An island on its first day, whose clocks all show 1000.
 fn new_island(forecast: Int, quartz_bias: Int = 0) -> Island {

@@ -1,12 +1,12 @@
-fn range(earliest: Tick, latest: Tick) -> Range { Range { earliest, latest } }
+import ./ranges { range }
 
-fn heard(from: Str, said: Range, round_trip: ranges.Span = 0) -> Reading {
+fn reading_that_said(from: Str, said: Range, round_trip: ranges.Span = 0) -> Reading {
   Reading { from, round_trip, said, range: ranges.on_arrival(said, round_trip) }
 }
 
 // Each range is a different island's, which is named by its position from 1.
 fn agreement_of(given: [Range]) -> AgreementView {
-  readings = List.filled_by(given.size, at => heard("{at + 1}", given[at]))
+  readings = List.filled_by(given.size, at => reading_that_said("{at + 1}", given[at]))
   describe_agreement(readings) else panic("an island was asked")
 }
 
@@ -57,26 +57,26 @@ test "a middle that a majority hold isn't suggested if other places have more vo
 
 test "an island holds the middle only by the reading that it votes with" {
   agreed = describe_agreement([
-    heard("gannet", range(100, 200)),
-    heard("bo", range(4_000, 4_100)),
-    heard("cy", range(0, 9_000)),
-    heard("bo", range(0, 100), 8_900),
+    reading_that_said("gannet", range(100, 200)),
+    reading_that_said("bo", range(4_000, 4_100)),
+    reading_that_said("cy", range(0, 9_000)),
+    reading_that_said("bo", range(0, 100), 8_900),
   ]) else panic("an island was asked")
   expect agreed.places.size == 2 and suggestion(agreed) is none
 }
 
 test "neighbors who are asked again vote with their new answers" {
   first: List<Reading> = [
-    heard("mull", range(11_900, 12_100), 30),
-    heard("iona", range(11_900, 12_100), 20),
-    heard("gannet", range(9_950, 9_970), 90),
+    reading_that_said("mull", range(11_900, 12_100), 30),
+    reading_that_said("iona", range(11_900, 12_100), 20),
+    reading_that_said("gannet", range(9_950, 9_970), 90),
   ]
   misled = describe_agreement(first) else panic("an island was asked")
   expect misled.majority == range(11_900, 12_120) and misled.outvoted == ["gannet"]
 
   again: List<Reading> = [
-    heard("mull", range(9_790, 10_190), 30),
-    heard("iona", range(9_780, 10_180), 34),
+    reading_that_said("mull", range(9_790, 10_190), 30),
+    reading_that_said("iona", range(9_780, 10_180), 34),
   ]
   agreed = describe_agreement(first + again) else panic("an island was asked")
   expect agreed.asked == 3 and agreed.votes == 3 and agreed.outvoted.is_empty()
@@ -85,11 +85,11 @@ test "neighbors who are asked again vote with their new answers" {
 }
 
 test "an earlier reading votes only if it's as wide as the latest, and overlaps it by that much" {
-  first = heard("mull", range(9_890, 10_090), 20)
+  first = reading_that_said("mull", range(9_890, 10_090), 20)
   for (next, best) in [
-    (heard("mull", range(9_910, 10_110), 40), range(9_890, 10_110)),
-    (heard("mull", range(9_911, 10_111), 40), range(9_911, 10_151)),
-    (heard("mull", range(9_790, 10_190), 30), range(9_790, 10_220)),
+    (reading_that_said("mull", range(9_910, 10_110), 40), range(9_890, 10_110)),
+    (reading_that_said("mull", range(9_911, 10_111), 40), range(9_911, 10_151)),
+    (reading_that_said("mull", range(9_790, 10_190), 30), range(9_790, 10_220)),
   ] {
     expect describe_agreement([first, next])?.best == best
   }

@@ -15,31 +15,32 @@ test "a round trip takes from one to two times the quickest" (here: Harbor, ther
   expect quickest <= trip.way_out + trip.way_back <= 2 * quickest
 }
 
-fn heard(from: Str, middle: Int, round_trip: Span) -> Reading {
+// A reading from an island that answers `middle`, give or take 10.
+fn reading_around(from: Str, middle: Int, round_trip: Span) -> Reading {
   reading(from, ranges.around(middle, 10), Trip { way_out: round_trip, way_back: 0 })
 }
 
 test "each island's narrowest current reading counts, and its latest if they tie" {
   readings = [
-    heard("a", 0, 30),
-    heard("b", 0, 50),
-    heard("a", 0, 20),
-    heard("a", 0, 40),
-    heard("b", 7, 50),
+    reading_around("a", 0, 30),
+    reading_around("b", 0, 50),
+    reading_around("a", 0, 20),
+    reading_around("a", 0, 40),
+    reading_around("b", 7, 50),
   ]
-  expect one_for_each_island(readings) == [heard("a", 0, 20), heard("b", 7, 50)]
+  expect one_for_each_island(readings) == [reading_around("a", 0, 20), reading_around("b", 7, 50)]
   expect one_for_each_island([]).is_empty()
 }
 
 test "an island that changes its answer votes with the new one, and keeps its place" {
-  moved = heard("a", each(-500, 500), 40)
-  expect one_for_each_island([heard("a", 0, 20), heard("b", 0, 50), moved])
-    == [moved, heard("b", 0, 50)]
+  moved = reading_around("a", each(-500, 500), 40)
+  expect one_for_each_island([reading_around("a", 0, 20), reading_around("b", 0, 50), moved])
+    == [moved, reading_around("b", 0, 50)]
 }
 
 test "a reading is current again if its island goes back to that answer" {
-  readings = [heard("a", 0, 20), heard("a", 500, 30), heard("a", 0, 40)]
-  expect one_for_each_island(readings) == [heard("a", 0, 20)]
+  readings = [reading_around("a", 0, 20), reading_around("a", 500, 30), reading_around("a", 0, 40)]
+  expect one_for_each_island(readings) == [reading_around("a", 0, 20)]
 }
 
 test "an answer with no margin stays current only while the ranges touch" {

@@ -1,3 +1,6 @@
+// Other modules' tests use this too.
+pub fn range(earliest: Tick, latest: Tick) -> Range { Range { earliest, latest } }
+
 expect on_arrival(around(1_000, 10), 70) == Range { earliest: 990, latest: 1_080 }
 expect on_arrival(around(1_000, 0), 0) == Range { earliest: 1_000, latest: 1_000 }
 expect around(0, 5).overlaps(around(each(-10, 10), 5))
