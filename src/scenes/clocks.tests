@@ -3,7 +3,7 @@ import json
 import tasks
 import server/scenarios { Reply, anonymous }
 import ../main { with_server }
-import ./helpers { is_refused, restart, sign_up, start_game }
+import ./helpers { is_refused, restart, sign_up, start_game, start_short_game }
 
 with scenarios
 
@@ -28,6 +28,21 @@ test "a correction replaces the last one, and doesn't make the face jump" {
     expect ann.patch(quartz, `{"trim":-43201}`).status() == 400
     expect ann.patch("{class.path}/clocks/maser", `{"trim":1}`).status() == 404
     expect class.host.patch(quartz, `{"trim":1}`).status() == 403
+  })
+}
+
+test "an adjustment that's empty or null changes nothing, and nor does the same claim again" {
+  with_server(() => {
+    (class, ann) = start_short_game()
+    _ = class.correct(ann, "quartz", 450, trim: 40)
+    before = class.make_claim(ann, "quartz", 300)
+    for reply in [
+      ann.patch("{class.path}/clocks/quartz", `{}`),
+      ann.patch("{class.path}/clocks/quartz", `{"correction":null,"trim":null}`),
+      ann.put("{class.path}/claim", `{"clock":"quartz","margin":300,"day":null}`),
+    ] {
+      expect reply.status() == 200 and reply.body == before.body
+    }
   })
 }
 
@@ -158,6 +173,20 @@ test "each clock is stepped once a day, even after a restart" {
     _ = class.end_day(1)
     _ = class.correct(ann, "quartz", 30)
     expect class.step(ann, "quartz").status() == 200
+  })
+}
+
+test "a second step is refused for being the second, whatever its correction" {
+  with_server(() => {
+    (class, ann) = start_short_game()
+    _ = class.correct(ann, "quartz", 450, trim: 40)
+    expect class.step(ann, "quartz").status() == 200
+    for correction in [0, -1, 5_401] {
+      _ = class.correct(ann, "quartz", correction)
+      second = class.step(ann, "quartz")
+      expect is_refused(second, 409, "cannot_step")
+      expect second.text_at("message") == "That clock has already been stepped today."
+    }
   })
 }
 

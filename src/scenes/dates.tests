@@ -48,6 +48,22 @@ test "a date that was 20 days ahead costs one night, and stalls no game" {
   })
 }
 
+test "a date that's briefly two days behind costs one night, when it's put right" {
+  with_server(() => {
+    class = start_game(sign_up("hana"), hourly)
+    wait(10m)
+    move_clock(-2 * day)
+    wait(2m)
+    expect class.today() == 1
+
+    move_clock(2 * day)
+    wait(2m)
+    expect class.today() == 2
+    wait(55m)
+    expect class.today() == 2
+  })
+}
+
 test "a day keeps its end if the date goes back by less than has been played" {
   with_server(() => {
     class = start_game(sign_up("hana"), hourly)

@@ -2,7 +2,7 @@
 import tasks
 import server/scenarios { day, kill, move_clock, start, stored_rows, wait }
 import ../main { with_server }
-import ./helpers { Class, is_refused, restart, sign_up, start_game }
+import ./helpers { Class, is_refused, restart, sign_up, start_game, start_short_game }
 
 with scenarios
 
@@ -40,6 +40,16 @@ test "an invitation gives a player one island with three clocks" {
     expect is_refused(class.join(bo, "gannet"), 409, "name_taken")
     expect class.join(bo, "Ann").status() == 400
     expect Class { ..class, invitation: "guess" }.join(bo, "bo").status() == 404
+  })
+}
+
+test "a join is refused for a host, then for a game that's over, and then for a second island" {
+  with_server(() => {
+    (class, ann) = start_short_game()
+    expect is_refused(class.join(ann, "mull"), 409, "already_joined")
+    for today in 1..=2 { _ = class.end_day(today) }
+    expect is_refused(class.join(ann, "mull"), 409, "game_over")
+    expect is_refused(class.join(class.host, "iona"), 403, "is_host")
   })
 }
 
@@ -83,6 +93,19 @@ test "a game that's over can be read, but not played" {
       class.make_claim(ann, "quartz", 1),
     ] {
       expect is_refused(refused, 409, "game_over")
+    }
+  })
+}
+
+test "a game that's over has no spoil, and has a report for just the nights that fell" {
+  with_server(() => {
+    (class, _) = start_short_game()
+    for today in 1..=2 { _ = class.end_day(today) }
+    plan = class.host.get("{class.path}/spoil")
+    expect plan.status() == 200 and plan.body == `{"spoil":null}`
+    expect class.host.delete("{class.path}/spoil").status() == 204
+    for night, status in [404, 200, 200, 404] {
+      expect class.host.get("{class.path}/nights/{night}").status() == status
     }
   })
 }

@@ -45,6 +45,16 @@ pub fn Class.new_player(self, name: Str) -> TestClient {
   player
 }
 
+// Hana hosts a game of two nights, with an allowance of 1. Ann keeps "skye", and Bo keeps "mull".
+// Returns the game and Ann.
+pub fn start_short_game() -> (Class, TestClient) {
+  class = start_game(sign_up("hana"), `{"title":"a","nights":2,"allowance":1}`)
+  ann = sign_up("ann")
+  expect class.join(ann, "skye").status() == 201
+  expect class.join(sign_up("bo"), "mull").status() == 201
+  (class, ann)
+}
+
 pub fn Class.island(self, player: TestClient) -> Reply { player.get("{@path}/island") }
 
 pub fn Class.budget(self, player: TestClient) -> Reply { player.get("{@path}/budget") }

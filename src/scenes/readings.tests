@@ -4,7 +4,7 @@ import tasks
 import server/scenarios { TestClient }
 import ../main { with_server }
 import ../ranges
-import ./helpers { Class, restart, sign_up, start_game }
+import ./helpers { Class, is_refused, restart, sign_up, start_game, start_short_game }
 
 with scenarios
 
@@ -37,6 +37,16 @@ test "a reading that's refused costs no allowance" {
     expect class.ask(ann, "atlantis").status() == 404
     expect class.ask(class.host, "ann").status() == 403
     expect class.island(ann).int_at("readings_left") == 6
+  })
+}
+
+test "a reading is refused for the island that it names, before the allowance is looked at" {
+  with_server(() => {
+    (class, ann) = start_short_game()
+    expect class.ask(ann, "gannet").status() == 201
+    expect is_refused(class.ask(ann, "skye"), 400, "own_island")
+    expect is_refused(class.ask(ann, "atlantis"), 404, "not_found")
+    expect is_refused(class.ask(ann, "petrel"), 409, "allowance_spent")
   })
 }
 

@@ -1,7 +1,7 @@
 // Ordering a spoil, and what it does. secrets.tests checks that it's kept secret.
 import server/scenarios { wait }
 import ../main { with_server }
-import ./helpers { is_refused, leave, sign_up, spoil_json, start_game }
+import ./helpers { is_refused, leave, sign_up, spoil_json, start_game, start_short_game }
 
 with scenarios
 
@@ -46,6 +46,27 @@ test "a spoil needs a real clock and a day to act in, and can be called off" {
     _ = class.end_day(1)
     expect is_refused(class.spoil("ann", "quartz", -4_000), 409, "last_day")
     expect not class.end_day(2).contains("spoiled_by")
+  })
+}
+
+test "a spoil is refused for its day before its island is looked up" {
+  with_server(() => {
+    (class, _) = start_short_game()
+    expect is_refused(class.spoil("atlantis", "quartz", 400), 404, "not_found")
+    _ = class.end_day(1)
+    expect is_refused(class.spoil("atlantis", "quartz", 400), 409, "last_day")
+    _ = class.end_day(2)
+    expect is_refused(class.spoil("atlantis", "quartz", 400), 409, "game_over")
+  })
+}
+
+test "a spoil of 0 is accepted, and no report names it" {
+  with_server(() => {
+    (class, _) = start_short_game()
+    expect class.spoil("skye", "quartz", 0).status() == 200
+    _ = class.end_day(1)
+    second = class.end_day(2)
+    expect second.status() == 201 and not second.contains("spoiled_by")
   })
 }
 
