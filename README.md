@@ -187,5 +187,6 @@ time, and lets just one read the hosting key, and one remove an account. The com
   of nightfall.
 
 test/run.stet plays the largest game, of 50 players and 365 nights, on the built server.
-test/full.stet fills that server's memory with such games, and then deletes some.
+test/full.stet fills that server's memory with such games, and then deletes some. It does that at 112M,
+and test/full_48m.stet deletes one at 48M.
 test/empty_key.stet checks that it won't start with an empty hosting key.
