@@ -26,12 +26,18 @@ pub spec fn State.clocks_are_sound(self) -> Bool {
 
 pub proof fn a_new_state_is_valid() { claim State {}.is_valid() and State {}.clocks_are_sound() }
 
+// Whether the change left a game on the same day. The rules that run have `night_fell`, and this is
+// kept apart from it, so that one slip can't change both.
+spec fn no_night_fell(before: State, after: State, id: Text) -> Bool {
+  after.games.row(id)?.nights_scored == before.games.row(id)?.nights_scored
+}
+
 // A night that falls on a game scores each of its islands, against that game's own true time.
 spec fn every_island_is_scored(before: State, after: State) -> Bool {
   every id: Text, name: Text {
     if before.games.row(id) is some(played)
         and after.games.row(id) is some(game)
-        and game.nights_scored != played.nights_scored
+        and not no_night_fell(before, after, id)
         and before.islands.row((id, name)) is some(was) {
       had_night(
         was,
@@ -47,7 +53,7 @@ spec fn every_island_is_scored(before: State, after: State) -> Bool {
 spec fn true_time_stands_by_day(before: State, after: State) -> Bool {
   every id: Text {
     if before.games.row(id) is some(was) and after.games.row(id) is some(now) {
-      now.nights_scored != was.nights_scored or now.nightfall() == was.nightfall()
+      if no_night_fell(before, after, id) { now.nightfall() == was.nightfall() }
     }
   }
 }
@@ -57,8 +63,7 @@ spec fn true_time_stands_by_day(before: State, after: State) -> Bool {
 spec fn clocks_stand_by_day(before: State, after: State) -> Bool {
   every key: (Text, Text) {
     if before.islands.row(key) is some(was) and after.islands.row(key) is some(now) {
-      after.games.row(key.0)?.nights_scored != before.games.row(key.0)?.nights_scored
-        or now.stands_since(was)
+      if no_night_fell(before, after, key.0) { now.stands_since(was) }
     }
   }
 }
@@ -68,7 +73,7 @@ spec fn only_a_step_moves_a_face_by_day(before: State, after: State) -> Bool {
   every key: (Text, Text), at: Int {
     if before.islands.row(key) is some(was)
         and after.islands.row(key) is some(now)
-        and after.games.row(key.0)?.nights_scored == before.games.row(key.0)?.nights_scored
+        and no_night_fell(before, after, key.0)
         and now.clocks.get(at)?.face != was.clocks.get(at)?.face {
       now.is_step_of(was, at) and after.islands.differs_only_at(before.islands, key)
     }
@@ -81,7 +86,7 @@ spec fn no_face_leaps_by_day(before: State, after: State) -> Bool {
   every key: (Text, Text), at: Int {
     if before.islands.row(key)?.clocks.get(at) is some(was)
         and after.islands.row(key)?.clocks.get(at) is some(now)
-        and after.games.row(key.0)?.nights_scored == before.games.row(key.0)?.nights_scored
+        and no_night_fell(before, after, key.0)
         and now.face != was.face {
       now.face <= (was.holdover?.latest else was.face) + 5_400
     }
