@@ -72,8 +72,10 @@ pub fn Game.day(self) -> Int? {
   if @is_over() { none } else { @nights_scored + 1 }
 }
 
-// A whole day before today ends. That's only in the future if the wall clock has been set back.
-pub fn Game.day_starts_at(self) -> Moment? { @ends_at.map(due => due - @settings.day_length()) }
+// The moment at which today has exactly a whole day left. That isn't when it began if last night
+// fell a little late, or the day was capped. It's only in the future if the wall clock has been set
+// back.
+pub fn Game.whole_day_left_at(self) -> Moment? { @ends_at.map(due => due - @settings.day_length()) }
 
 // The same game, with at most a whole day left at `now`.
 pub fn Game.with_day_capped(self, now: Moment) -> Game {

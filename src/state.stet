@@ -9,7 +9,7 @@ import ./islands { Island, Lighthouse, Outcome, had_night }
 pub data GameIndexes {
   host: store.Index<Text>,
   invitation: store.Index<Text>,
-  day_starts: store.Index<Moment>,
+  whole_day_left: store.Index<Moment>,
   day_ends: store.Due,
 }
 
@@ -17,7 +17,7 @@ pub GameIndexes is store.Indexes<Text, Game> {
   fn add_keys(edit self, _id: Text, game: Game) {
     @host.add(game.host)
     @invitation.add_unique(game.invitation)
-    if game.day_starts_at() is some(start) { @day_starts.add(start) }
+    if game.whole_day_left_at() is some(time) { @whole_day_left.add(time) }
     @day_ends.add(game.ends_at)
   }
 }
@@ -34,10 +34,19 @@ pub IslandIndexes is store.Indexes<(Text, Text), Island> {
   }
 }
 
+// Counts the steps that a deleted game's sweep has taken, and isn't a date. It's a Moment only
+// because the library runs jobs by those. It counts from 1970, so it's due whatever the machine's
+// date is.
+pub type SweepStep = Moment
+const first_sweep_step: SweepStep = Moment.epoch()
+
+// The library only saves a job's change if that removes the row or gives it another time.
+fn next_sweep_step(step: SweepStep) -> SweepStep { step + 1ms }
+
 pub data SweepIndexes { due: store.Due }
 
-pub SweepIndexes is store.Indexes<Text, Moment> {
-  fn add_keys(edit self, _id: Text, due: Moment) { @due.add(due) }
+pub SweepIndexes is store.Indexes<Text, SweepStep> {
+  fn add_keys(edit self, _id: Text, step: SweepStep) { @due.add(step) }
 }
 
 pub type State {
@@ -49,9 +58,8 @@ pub type State {
   // by game, night and island
   pub outcomes: store.Table<(Text, Int, Text), Outcome> = store.Table(),
 
-  // Deleted games that may still have outcomes, by id, with when to remove the next few. Those
-  // times count from 1970, so they're due whatever the machine's date is.
-  pub sweeps: store.Table<Text, Moment, store.InMemory, SweepIndexes> = store.Table(),
+  // Deleted games that may still have outcomes, by id.
+  pub sweeps: store.Table<Text, SweepStep, store.InMemory, SweepIndexes> = store.Table(),
 }
 
 pub State is store.Tables

@@ -65,9 +65,13 @@ pub fn State.end_day(edit self, id: Str, now: Moment) -> Int {
   game.nights_scored
 }
 
+// Other writers wait for a change, and a full server gives it very little memory. So if a wrong
+// date has made every game's day too long, they're capped in batches.
+const max_days_capped = 100
+
 // The first few of the games that have more than a whole day left at `now`.
 pub fn State.overlong_days(self, now: Moment) -> List<Text> {
-  @games.all_by(it => it.day_starts).after(now).limit(100).keys()
+  @games.all_by(it => it.whole_day_left).after(now).limit(max_days_capped).keys()
 }
 
 // Sets a few of those days to end a whole day from `now`, and returns false if there were none.
@@ -91,7 +95,7 @@ pub fn State.remove_game(edit self, id: Str) {
   State { games: _, islands: _, outcomes: _, sweeps: _ } = self
   @games.remove(id)
   _ = @islands.remove_range(:under(id))
-  @sweeps.put(id, Moment.epoch())
+  @sweeps.put(id, first_sweep_step)
 }
 
 // Removes the next few of a deleted game's outcomes.
@@ -106,7 +110,7 @@ pub fn State.sweep(edit self, id: Str) {
   if @outcomes.count_under(id) == 0 {
     @sweeps.remove(id)
   } else {
-    _ = @sweeps.update(id, due => due += 1ms)
+    _ = @sweeps.update(id, step => step = next_sweep_step(step))
   }
 }
 

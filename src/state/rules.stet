@@ -223,8 +223,8 @@ fn removes_few_outcomes(before: State, after: State) -> Bool {
 fn deleted_games_are_swept(before: State, after: State) -> Bool {
   State { games, outcomes, sweeps, .. } = after
   games.all_changes(before.games, (id, _, now) => now is not none or sweeps.has(id))
-    and sweeps.all_changes(before.sweeps, (id, _, due) => {
-      due is not none or outcomes.count_under(id) == 0
+    and sweeps.all_changes(before.sweeps, (id, _, step) => {
+      step is not none or outcomes.count_under(id) == 0
     })
 }
 
