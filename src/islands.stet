@@ -1,5 +1,7 @@
 // An island: its clocks, its weather, its claim and today's readings. A player keeps it, unless
-// it's a lighthouse.
+// it's a lighthouse. This file has what's done with it by day.
+part islands/night, islands/specs
+
 import json { Json }
 import server/store
 import ./by_hand
@@ -78,29 +80,6 @@ pub fn Island.for_lighthouse(lighthouse: Lighthouse, true_time: Tick) -> Island 
   }
 }
 
-// Whether it has one clock of each of its kinds, and no night has taught them anything.
-pub spec fn Island.is_new(self) -> Bool {
-  @kinds_differ()
-    and every clock in @clocks { clock.learned_bias is none and clock.holdover is none }
-}
-
-pub spec fn Island.kinds_differ(self) -> Bool {
-  every j in 0..@clocks.size {
-    every i in 0..j { @clocks[i].kind != @clocks[j].kind }
-  }
-}
-
-// Whether each holdover has the true time `sunset` in it, unless its clock is spoiled.
-pub spec fn Island.holdovers_hold(self, sunset: Int) -> Bool {
-  opaque
-
-  every clock in @clocks {
-    if clock.secret_fault() == 0 and clock.holdover is some(range) {
-      range.earliest <= sunset <= range.latest
-    }
-  }
-}
-
 pub fn Island.is_lighthouse(self) -> Bool { @keeper is none }
 
 pub fn Island.clock(self, kind: Kind) -> Timepiece {
@@ -110,15 +89,6 @@ pub fn Island.clock(self, kind: Kind) -> Timepiece {
 pub fn Island.adjust(edit self, kind: Kind, correction: Correction?, trim: Trim?) {
   edit clock = @clocks.first_where(one => one.kind == kind) else fail NoSuchClock {}
   clock.adjust(correction else clock.correction, trim else clock.trim)
-}
-
-// Whether it's `was` with its clock number `at` stepped, and nothing else changed.
-pub spec fn Island.is_step_of(self, was: Island, at: Int) -> Bool {
-  self == (Island { ..was, clocks: @clocks })
-    and @clocks.size == was.clocks.size
-    and every i in 0..@clocks.size {
-      if i == at { @clocks[i].is_step_of(was.clocks[i]) } else { @clocks[i] == was.clocks[i] }
-    }
 }
 
 pub fn Island.step(edit self, kind: Kind) {
@@ -189,186 +159,4 @@ pub fn Island.ask(edit self, name: Str, other: Island, allowance: Int) -> Readin
   reading
 }
 
-// From sunset, when readings arrive, to nightfall, when claims are scored.
-pub const evening = ticks_per_day / 8
-
-// A night's length is secret to within `night_spread`, so that only a clock can carry the time
-// through it.
-pub const usual_night = ticks_per_day - evening
 pub const night_spread = ticks_per_day / 48
-
-// How a clock did. `error` is how far it was ahead at nightfall, and `rate` is how it ran that
-// evening.
-pub data ClockOutcome { kind: Kind, error: Int, rate: Int, fault: Fault }
-
-// How an island did on one night. `range` is what its claim came to.
-pub data Outcome {
-  true_time: Tick,
-  claimed: Claim,
-  range: Range,
-  points: Int,
-  clocks: List<ClockOutcome>,
-}
-
-// Whether this is how `clock`, as it was at sunset, did by nightfall. A fault that begins tonight
-// has no part in it.
-spec fn ClockOutcome.is_of(self, clock: Timepiece, forecast: Int, nightfall: Int) -> Bool {
-  fed_in = max(-5_400, min(clock.correction, 5_400))
-  @kind == clock.kind
-    and @fault == clock.secret_fault()
-    and by_hand.least_rate(clock, forecast) <= @rate - @fault <= by_hand.most_rate(clock, forecast)
-    and nightfall + @error == clock.face + 10_800_000 + @rate / 8 + fed_in
-}
-
-// Whether this scores the claim that `island` made by sunset, against the true time `nightfall`.
-pub spec fn Outcome.is_of(self, island: Island, nightfall: Int) -> Bool {
-  @true_time == nightfall
-    and @claimed == island.claimed
-    and @points == ranges.points(@range, @true_time)
-    and @clocks.size == island.clocks.size
-    and (every at in 0..@clocks.size {
-      @clocks[at].is_of(island.clocks[at], island.forecast, nightfall)
-    })
-    and any clock in @clocks {
-      clock.kind == @claimed.clock
-        and @range.earliest == nightfall + clock.error - @claimed.margin
-        and @range.latest == nightfall + clock.error + @claimed.margin
-    }
-}
-
-// Whether it has the same keeper, claim and clocks as `earlier`, and none of those has gone back.
-pub spec fn Island.follows(self, earlier: Island) -> Bool {
-  @keeper == earlier.keeper
-    and @claimed == earlier.claimed
-    and @clocks.size == earlier.clocks.size
-    and every at in 0..@clocks.size {
-      @clocks[at].kind == earlier.clocks[at].kind and @clocks[at].face >= earlier.clocks[at].face
-    }
-}
-
-// Whether its forecast and its clocks are as they were `earlier`, but for corrections, trims and
-// each clock's one step of the day.
-pub spec fn Island.stands_since(self, earlier: Island) -> Bool {
-  @forecast == earlier.forecast
-    and @clocks.size == earlier.clocks.size
-    and every at in 0..@clocks.size {
-      (now, was) = (@clocks[at], earlier.clocks[at])
-      took_step = now.was_stepped_today and not was.was_stepped_today
-      (now.kind, now.age, now.learned_bias, now.holdover, now.secret_fault())
-          == (was.kind, was.age, was.learned_bias, was.holdover, was.secret_fault())
-        and (took_step or (now.face, now.was_stepped_today) == (was.face, was.was_stepped_today))
-    }
-}
-
-// Whether all that a night has taught its clocks follows from how they looked before and after it,
-// and from its report.
-spec fn Island.learned_openly(self, was: Island, outcome: Outcome) -> Bool {
-  opaque
-
-  @clocks.size == was.clocks.size == outcome.clocks.size and every at in 0..@clocks.size {
-    (now, earlier, report) = (@clocks[at], was.clocks[at], outcome.clocks[at])
-    by_hand.has_learned(now, earlier, report, was.forecast)
-      and now.trim == earlier.trim
-      and by_hand.has_held_over(now, report.error, by_hand.correction_left(earlier), @forecast)
-  }
-}
-
-// Whether a night that fell at `nightfall` turned `was` into `now`, and gave it this outcome.
-pub spec fn had_night(was: Island, now: Island?, outcome: Outcome?, nightfall: Int) -> Bool {
-  now is some(island)
-    and outcome is some(scored)
-    and scored.is_of(was, nightfall)
-    and island.follows(was)
-    and (was.keeper is none or island.learned_openly(was, scored))
-    and island.score == was.score + scored.points
-    and island.readings.is_empty()
-}
-
-// Whether `now` is what the evening in this report has made of the clock `was`.
-spec fn is_at_nightfall(
-  now: Timepiece,
-  was: Timepiece,
-  report: ClockOutcome,
-  forecast: Int,
-  nightfall: Int,
-) -> Bool {
-  now.face == nightfall + report.error
-    and now.correction == by_hand.correction_left(was)
-    and now.trim == was.trim
-    and by_hand.has_learned(now, was, report, forecast)
-}
-
-// Runs the clocks until nightfall, which is at `true_time`, and scores the claim.
-pub fn Island.pass_evening(edit self, true_time: Tick) -> Outcome {
-  claim result.true_time == true_time and result.claimed == old @claimed
-  claim result.range.earliest == @claimed_clock().face - result.claimed.margin
-  claim result.range.latest == @claimed_clock().face + result.claimed.margin
-  claim result.points == ranges.points(result.range, true_time)
-  claim @score == old @score + result.points
-  claim result.is_of(old self, true_time) and @follows(old self)
-  claim every at in 0..@clocks.size {
-    is_at_nightfall(@clocks[at], (old @clocks)[at], result.clocks[at], @forecast, true_time)
-  }
-
-  temperature = @forecast + jitter(forecast_error)
-  var ran = List<ClockOutcome>()
-  for at, edit clock in @clocks {
-    invariant ran.size == at and @follows(old self)
-    invariant every i in 0..at {
-      ran[i].is_of((old @clocks)[i], @forecast, true_time)
-        and is_at_nightfall(@clocks[i], (old @clocks)[i], ran[i], @forecast, true_time)
-    }
-
-    rate = clock.run(evening, temperature)
-    clock.learn_bias(rate, @forecast)
-    ran.push(ClockOutcome {
-      kind: clock.kind,
-      error: clock.face - true_time,
-      rate,
-      fault: clock.secret_fault(),
-    })
-  }
-
-  range = ranges.around(@claimed_clock().face, @claimed.margin)
-  points = ranges.points(range, true_time)
-  @score += points
-  Outcome { true_time, claimed: @claimed, range, points, clocks: ran }
-}
-
-// Runs the clocks from `nightfall` to the next sunset, `length` ticks later, and begins a new day.
-// `spoiled` is a clock that has a fault until the next nightfall, if any does.
-pub fn Island.pass_night(edit self, nightfall: Tick, length: Span, spoiled: (Kind, Fault)?) {
-  claim @readings.is_empty() and @score == old @score and @claimed == old @claimed
-  claim @follows(old self)
-  claim if 73_800_000 <= length <= 77_400_000 { @holdovers_hold(nightfall + length) }
-  claim @keeper is none or every at in 0..@clocks.size {
-    (now, was) = (@clocks[at], (old @clocks)[at])
-    now.learned_bias == was.learned_bias
-      and now.trim == was.trim
-      and by_hand.has_held_over(now, was.face - nightfall, was.correction, @forecast)
-  }
-
-  @readings.clear()
-  @forecast = (@forecast + jitter(4)).clamp(coldest, hottest)
-  temperature = @forecast + jitter(forecast_error)
-  is_lighthouse = @is_lighthouse()
-  for edit clock in @clocks {
-    if is_lighthouse { clock.adjust(nightfall - clock.face, 0) }
-    clock.grow_older(if spoiled is some((kind, fault)) and kind == clock.kind { fault } else { 0 })
-    (error, fed_in) = (clock.face - nightfall, clock.correction_due(length))
-    _ = clock.run(length, temperature)
-    clock.keep_holdover(holdover(clock, error, fed_in, @forecast))
-  }
-}
-
-// The true time at sunset, by a clock that was `error` ahead at nightfall and has just run through
-// the night. Its keeper isn't told the night's length or temperature, so this mustn't use them.
-fn holdover(clock: Timepiece, error: Int, fed_in: Int, forecast: Forecast) -> Range {
-  rate = clock.rate_bounds(forecast)
-  (shortest, longest) = (usual_night - night_spread, usual_night + night_spread)
-  but_for_drift = clock.face - error - fed_in
-  Range {
-    earliest: but_for_drift - max(drift(rate.most, shortest), drift(rate.most, longest)),
-    latest: but_for_drift - min(drift(rate.least, shortest), drift(rate.least, longest)),
-  }
-}

@@ -1,0 +1,97 @@
+// What the evening and the night do to an island, and how it's scored.
+part of islands
+
+// From sunset, when readings arrive, to nightfall, when claims are scored.
+pub const evening = ticks_per_day / 8
+
+// A night's length is secret to within `night_spread`, so that only a clock can carry the time
+// through it.
+pub const usual_night = ticks_per_day - evening
+
+// How a clock did. `error` is how far it was ahead at nightfall, and `rate` is how it ran that
+// evening.
+pub data ClockOutcome { kind: Kind, error: Int, rate: Int, fault: Fault }
+
+// How an island did on one night. `range` is what its claim came to.
+pub data Outcome {
+  true_time: Tick,
+  claimed: Claim,
+  range: Range,
+  points: Int,
+  clocks: List<ClockOutcome>,
+}
+
+// Runs the clocks until nightfall, which is at `true_time`, and scores the claim.
+pub fn Island.pass_evening(edit self, true_time: Tick) -> Outcome {
+  claim result.true_time == true_time and result.claimed == old @claimed
+  claim result.range.earliest == @claimed_clock().face - result.claimed.margin
+  claim result.range.latest == @claimed_clock().face + result.claimed.margin
+  claim result.points == ranges.points(result.range, true_time)
+  claim @score == old @score + result.points
+  claim result.is_of(old self, true_time) and @follows(old self)
+  claim every at in 0..@clocks.size {
+    is_at_nightfall(@clocks[at], (old @clocks)[at], result.clocks[at], @forecast, true_time)
+  }
+
+  temperature = @forecast + jitter(forecast_error)
+  var ran = List<ClockOutcome>()
+  for at, edit clock in @clocks {
+    invariant ran.size == at and @follows(old self)
+    invariant every i in 0..at {
+      ran[i].is_of((old @clocks)[i], @forecast, true_time)
+        and is_at_nightfall(@clocks[i], (old @clocks)[i], ran[i], @forecast, true_time)
+    }
+
+    rate = clock.run(evening, temperature)
+    clock.learn_bias(rate, @forecast)
+    ran.push(ClockOutcome {
+      kind: clock.kind,
+      error: clock.face - true_time,
+      rate,
+      fault: clock.secret_fault(),
+    })
+  }
+
+  range = ranges.around(@claimed_clock().face, @claimed.margin)
+  points = ranges.points(range, true_time)
+  @score += points
+  Outcome { true_time, claimed: @claimed, range, points, clocks: ran }
+}
+
+// Runs the clocks from `nightfall` to the next sunset, `length` ticks later, and begins a new day.
+// `spoiled` is a clock that has a fault until the next nightfall, if any does.
+pub fn Island.pass_night(edit self, nightfall: Tick, length: Span, spoiled: (Kind, Fault)?) {
+  claim @readings.is_empty() and @score == old @score and @claimed == old @claimed
+  claim @follows(old self)
+  claim if 73_800_000 <= length <= 77_400_000 { @holdovers_hold(nightfall + length) }
+  claim @keeper is none or every at in 0..@clocks.size {
+    (now, was) = (@clocks[at], (old @clocks)[at])
+    now.learned_bias == was.learned_bias
+      and now.trim == was.trim
+      and by_hand.has_held_over(now, was.face - nightfall, was.correction, @forecast)
+  }
+
+  @readings.clear()
+  @forecast = (@forecast + jitter(4)).clamp(coldest, hottest)
+  temperature = @forecast + jitter(forecast_error)
+  is_lighthouse = @is_lighthouse()
+  for edit clock in @clocks {
+    if is_lighthouse { clock.adjust(nightfall - clock.face, 0) }
+    clock.grow_older(if spoiled is some((kind, fault)) and kind == clock.kind { fault } else { 0 })
+    (error, fed_in) = (clock.face - nightfall, clock.correction_due(length))
+    _ = clock.run(length, temperature)
+    clock.keep_holdover(holdover(clock, error, fed_in, @forecast))
+  }
+}
+
+// The true time at sunset, by a clock that was `error` ahead at nightfall and has just run through
+// the night. Its keeper isn't told the night's length or temperature, so this mustn't use them.
+fn holdover(clock: Timepiece, error: Int, fed_in: Int, forecast: Forecast) -> Range {
+  rate = clock.rate_bounds(forecast)
+  (shortest, longest) = (usual_night - night_spread, usual_night + night_spread)
+  but_for_drift = clock.face - error - fed_in
+  Range {
+    earliest: but_for_drift - max(drift(rate.most, shortest), drift(rate.most, longest)),
+    latest: but_for_drift - min(drift(rate.least, shortest), drift(rate.least, longest)),
+  }
+}
