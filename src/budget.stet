@@ -3,8 +3,8 @@ import json { Json }
 import ./access { Seat }
 import ./by_hand
 import ./clocks { Kind, Temperature, Timepiece, drift }
+import ./island_time { evening }
 import ./island_view
-import ./islands { evening }
 import ./ranges { Bounds, Range, Span }
 
 // `error` is how far ahead the clock may be at nightfall.

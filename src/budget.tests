@@ -1,7 +1,7 @@
 // These run real islands, with luck that's chosen so that each number can be checked by hand
 // against GUIDE.md. Some are its own examples.
 import ./clocks { Fault }
-import ./islands { Claim, Island, evening }
+import ./islands { Claim, Island }
 import ./ranges { range }
 
 // Each `jitter` in the game has a bound of its own. It draws what's set for that, or else 0.

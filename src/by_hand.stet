@@ -35,6 +35,11 @@ pub spec fn has_learned(
     and bias.most == min(most_bias(was), rest + slack(was.kind))
 }
 
+// A night lasts from 41/48 to 43/48 of a day, and a holdover only allows for those lengths.
+pub spec fn is_length_of_a_night(ticks: Int) -> Bool {
+  86_400_000 * 41 / 48 <= ticks <= 86_400_000 * 43 / 48
+}
+
 // Whether the holdover of a clock that has just run through a night follows from its `error` at
 // nightfall, the correction that it had then, and the new day's forecast.
 pub spec fn has_held_over(clock: Timepiece, error: Int, correction: Int, forecast: Int) -> Bool {

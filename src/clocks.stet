@@ -4,6 +4,7 @@
 import json { Json }
 import server/store
 import ./by_hand
+import ./island_time { longest_night, shortest_night }
 import ./ranges { Bounds, Range, Span, Tick, ticks_per_day }
 
 // `per_degree` is added to the rate for each degree above `mild`, and `per_day` for each day of
@@ -85,6 +86,10 @@ pub fn Timepiece.adjust(edit self, correction: Correction, trim: Trim) {
   @correction = correction
   @trim = trim
 }
+
+// Gives it the correction that cancels its whole error at `true_time`, and no trim. The face
+// doesn't jump, so the clock is only right once that has been fed in.
+pub fn Timepiece.set_right(edit self, true_time: Tick) { @adjust(true_time - @face, 0) }
 
 pub type CannotStep = already_stepped | no_correction | backward | past_holdover | no_holdover
 
@@ -190,10 +195,32 @@ pub fn Timepiece.learn_bias(edit self, rate: Int, forecast: Temperature) {
   }
 }
 
-pub fn Timepiece.keep_holdover(edit self, holdover: Range) { @holdover = holdover }
-
 // The rates that it may run at under this forecast, unless it's spoiled.
 pub fn Timepiece.rate_bounds(self, forecast: Temperature) -> Bounds {
   (bias, known, slack) = (@bias_bounds(), @known_part(forecast), @kind.slack())
   Bounds { least: bias.least + known - slack, most: bias.most + known + slack }
+}
+
+// Runs it through a night of `length` ticks that began at the true time `nightfall`, and works out
+// its holdover. `forecast` is the new day's.
+pub fn Timepiece.run_overnight(
+  edit self,
+  nightfall: Tick,
+  length: Span,
+  temperature: Temperature,
+  forecast: Temperature,
+) {
+  (error, fed_in) = (@face - nightfall, @correction_due(length))
+  _ = @run(length, temperature)
+  @holdover = @sunset_by_itself(error, fed_in, forecast)
+}
+
+// The true time at sunset, by a clock that was `error` ahead at nightfall and has just run through
+// the night. Its keeper isn't told the night's length or temperature, so this mustn't use them.
+fn Timepiece.sunset_by_itself(self, error: Int, fed_in: Int, forecast: Temperature) -> Range {
+  rate = @rate_bounds(forecast)
+  most_drift = max(drift(rate.most, shortest_night), drift(rate.most, longest_night))
+  least_drift = min(drift(rate.least, shortest_night), drift(rate.least, longest_night))
+  but_for_drift = @face - error - fed_in
+  Range { earliest: but_for_drift - most_drift, latest: but_for_drift - least_drift }
 }

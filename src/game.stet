@@ -2,9 +2,8 @@
 import json { Json }
 import server/store
 import ./clocks { Fault, Kind, jitter }
-import ./islands {
-  Island, Lighthouse, Name, Outcome, evening, had_night, night_spread, usual_night,
-}
+import ./island_time { evening, night_spread, usual_night }
+import ./islands { Island, Lighthouse, Name, Outcome, had_night }
 import ./ranges { Tick, ticks_per_day }
 
 pub const max_nights = 365

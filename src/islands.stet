@@ -5,9 +5,10 @@ part islands/night, islands/specs
 import json { Json }
 import server/store
 import ./by_hand
-import ./clocks { Correction, Fault, Kind, Timepiece, Trim, drift, forecast_error, jitter }
+import ./clocks { Correction, Fault, Kind, Timepiece, Trim, forecast_error, jitter }
+import ./island_time { evening }
 import ./links { Distance, Harbor, Reading }
-import ./ranges { Range, Span, Tick, ticks_per_day }
+import ./ranges { Range, Span, Tick }
 
 const name_chars = ascii_set_where(c => c is 'a'..='z' | '0'..='9' | '-')
 
@@ -158,5 +159,3 @@ pub fn Island.ask(edit self, name: Str, other: Island, allowance: Int) -> Readin
   @readings.push(reading)
   reading
 }
-
-pub const night_spread = ticks_per_day / 48

@@ -1,13 +1,6 @@
 // What the evening and the night do to an island, and how it's scored.
 part of islands
 
-// From sunset, when readings arrive, to nightfall, when claims are scored.
-pub const evening = ticks_per_day / 8
-
-// A night's length is secret to within `night_spread`, so that only a clock can carry the time
-// through it.
-pub const usual_night = ticks_per_day - evening
-
 // How a clock did. `error` is how far it was ahead at nightfall, and `rate` is how it ran that
 // evening.
 pub data ClockOutcome { kind: Kind, error: Int, rate: Int, fault: Fault }
@@ -63,7 +56,7 @@ pub fn Island.pass_evening(edit self, true_time: Tick) -> Outcome {
 pub fn Island.pass_night(edit self, nightfall: Tick, length: Span, spoiled: (Kind, Fault)?) {
   claim @readings.is_empty() and @score == old @score and @claimed == old @claimed
   claim @follows(old self)
-  claim if 73_800_000 <= length <= 77_400_000 { @holdovers_hold(nightfall + length) }
+  claim if by_hand.is_length_of_a_night(length) { @holdovers_hold(nightfall + length) }
   claim @keeper is none or every at in 0..@clocks.size {
     (now, was) = (@clocks[at], (old @clocks)[at])
     now.learned_bias == was.learned_bias
@@ -76,22 +69,10 @@ pub fn Island.pass_night(edit self, nightfall: Tick, length: Span, spoiled: (Kin
   temperature = @forecast + jitter(forecast_error)
   is_lighthouse = @is_lighthouse()
   for edit clock in @clocks {
-    if is_lighthouse { clock.adjust(nightfall - clock.face, 0) }
+    // The service keeps a lighthouse, and corrects it each night. That's all in by sunset, so it's
+    // then off by only one night's drift, and yesterday's spoil leaves no trace.
+    if is_lighthouse { clock.set_right(nightfall) }
     clock.grow_older(if spoiled is some((kind, fault)) and kind == clock.kind { fault } else { 0 })
-    (error, fed_in) = (clock.face - nightfall, clock.correction_due(length))
-    _ = clock.run(length, temperature)
-    clock.keep_holdover(holdover(clock, error, fed_in, @forecast))
-  }
-}
-
-// The true time at sunset, by a clock that was `error` ahead at nightfall and has just run through
-// the night. Its keeper isn't told the night's length or temperature, so this mustn't use them.
-fn holdover(clock: Timepiece, error: Int, fed_in: Int, forecast: Forecast) -> Range {
-  rate = clock.rate_bounds(forecast)
-  (shortest, longest) = (usual_night - night_spread, usual_night + night_spread)
-  but_for_drift = clock.face - error - fed_in
-  Range {
-    earliest: but_for_drift - max(drift(rate.most, shortest), drift(rate.most, longest)),
-    latest: but_for_drift - min(drift(rate.least, shortest), drift(rate.least, longest)),
+    clock.run_overnight(nightfall, length, temperature, @forecast)
   }
 }
