@@ -21,7 +21,7 @@ pub proof fn a_safe_margin_hits(
   claim if access.seat(state, member, id) returns seat
       and playing.own_island(state, member, id) returns view
       and playing.own_budget(state, member, id) returns budget
-      and scored.stands_since(seat.island)
+      and scored.has_not_run_since(seat.island)
       and scored.clocks[at].correction == seat.island.clocks[at].correction
       and scored.clocks[at].trim == seat.island.clocks[at].trim
       and scored.clocks[at].was_stepped_today == seat.island.clocks[at].was_stepped_today

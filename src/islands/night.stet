@@ -21,7 +21,7 @@ pub fn Island.pass_evening(edit self, true_time: Tick) -> Outcome {
   claim result.range.latest == @claimed_clock().face + result.claimed.margin
   claim result.points == ranges.points(result.range, true_time)
   claim @score == old @score + result.points
-  claim result.is_of(old self, true_time) and @follows(old self)
+  claim result.is_of(old self, true_time) and @has_run_forward_since(old self)
   claim every at in 0..@clocks.size {
     is_at_nightfall(@clocks[at], (old @clocks)[at], result.clocks[at], @forecast, true_time)
   }
@@ -29,7 +29,7 @@ pub fn Island.pass_evening(edit self, true_time: Tick) -> Outcome {
   temperature = @forecast + jitter(forecast_error)
   var ran = List<ClockOutcome>()
   for at, edit clock in @clocks {
-    invariant ran.size == at and @follows(old self)
+    invariant ran.size == at and @has_run_forward_since(old self)
     invariant every i in 0..at {
       ran[i].is_of((old @clocks)[i], @forecast, true_time)
         and is_at_nightfall(@clocks[i], (old @clocks)[i], ran[i], @forecast, true_time)
@@ -55,7 +55,7 @@ pub fn Island.pass_evening(edit self, true_time: Tick) -> Outcome {
 // `spoiled` is a clock that has a fault until the next nightfall, if any does.
 pub fn Island.pass_night(edit self, nightfall: Tick, length: Span, spoiled: (Kind, Fault)?) {
   claim @readings.is_empty() and @score == old @score and @claimed == old @claimed
-  claim @follows(old self)
+  claim @has_run_forward_since(old self)
   claim if by_hand.is_length_of_a_night(length) { @holdovers_hold(nightfall + length) }
   claim @keeper is none or every at in 0..@clocks.size {
     (now, was) = (@clocks[at], (old @clocks)[at])

@@ -33,9 +33,9 @@ pub spec fn Island.is_step_of(self, was: Island, at: Int) -> Bool {
     }
 }
 
-// Whether its forecast and its clocks are as they were `earlier`, but for corrections, trims and
-// each clock's one step of the day.
-pub spec fn Island.stands_since(self, earlier: Island) -> Bool {
+// What a day's play keeps: its forecast and its clocks are as they were `earlier`, but for
+// corrections, trims and each clock's one step of the day.
+pub spec fn Island.has_not_run_since(self, earlier: Island) -> Bool {
   @forecast == earlier.forecast
     and @clocks.size == earlier.clocks.size
     and every at in 0..@clocks.size {
@@ -47,8 +47,9 @@ pub spec fn Island.stands_since(self, earlier: Island) -> Bool {
     }
 }
 
-// Whether it has the same keeper, claim and clocks as `earlier`, and none of those has gone back.
-pub spec fn Island.follows(self, earlier: Island) -> Bool {
+// What an evening or a night keeps: it has the same keeper, claim and clocks as `earlier`, and no
+// face has gone back.
+pub spec fn Island.has_run_forward_since(self, earlier: Island) -> Bool {
   @keeper == earlier.keeper
     and @claimed == earlier.claimed
     and @clocks.size == earlier.clocks.size
@@ -115,7 +116,7 @@ pub spec fn had_night(was: Island, now: Island?, outcome: Outcome?, nightfall: I
   now is some(island)
     and outcome is some(scored)
     and scored.is_of(was, nightfall)
-    and island.follows(was)
+    and island.has_run_forward_since(was)
     and (was.keeper is none or island.learned_openly(was, scored))
     and island.score == was.score + scored.points
     and island.readings.is_empty()

@@ -63,7 +63,7 @@ spec fn true_time_stands_by_day(before: State, after: State) -> Bool {
 spec fn clocks_stand_by_day(before: State, after: State) -> Bool {
   every key: (Text, Text) {
     if before.islands.row(key) is some(was) and after.islands.row(key) is some(now) {
-      if no_night_fell(before, after, key.0) { now.stands_since(was) }
+      if no_night_fell(before, after, key.0) { now.has_not_run_since(was) }
     }
   }
 }
