@@ -70,3 +70,15 @@ pub fn seat(state: State, member: Str, id: Str) -> Seat {
     else fail error.forbidden("A host has no island.", code: "is_host")
   Seat { game: found, name, island }
 }
+
+// The same, in a game that isn't over.
+pub fn seat_in_play(state: State, member: Str, id: Str) -> Seat {
+  found = seat(state, member, id)
+  check_not_over(found.game)
+  found
+}
+
+// The island that a request names, in a game that its caller has been let into.
+pub fn named_island(state: State, id: Str, name: Str) -> Island {
+  state.islands.get((id, name)) else fail error.not_found("No island has that name.")
+}

@@ -71,8 +71,7 @@ fn order_spoil(caller: SignedIn<Text>, request: Request, id: Str, spoil: Spoil) 
       )
     }
 
-    target =
-      state.islands.get((id, spoil.island)) else fail error.not_found("No island has that name.")
+    target = access.named_island(state, id, spoil.island)
     _ = target.clock(spoil.clock) catch _ { fail error.not_found("That island has no such clock.") }
     hosted.order_spoil(spoil)
     state.games.put(id, hosted)

@@ -8,7 +8,7 @@ import ./budget { Budget }
 import ./clocks { CannotStep, Correction, Kind, Trim }
 import ./game { NightCount }
 import ./island_view { IslandView, describe }
-import ./islands { Claim, Island }
+import ./islands { Claim, Island, NoSuchClock }
 import ./links { Reading }
 import ./ranges { Span }
 import ./state { database, State }
@@ -57,9 +57,7 @@ fn show_budget(caller: SignedIn<Text>, request: Request, id: Str) -> Budget {
 
 // secrecy.stet has a proof about this reply, so keep its logic out of the handler.
 pub fn own_budget(state: State, member: Str, id: Str) -> Budget {
-  seat = access.seat(state, member, id)
-  access.check_not_over(seat.game)
-  budget.describe(id, seat)
+  budget.describe(id, access.seat_in_play(state, member, id))
 }
 
 data Asking is Json { from: islands.Name }
@@ -85,13 +83,12 @@ fn take_reading(edit state: State, member: Str, id: Str, from: Str) -> Reading {
       and (old state).games.row(id)?.settings.allowance == allowance
   }
 
-  var seat = access.seat(state, member, id)
-  access.check_not_over(seat.game)
+  var seat = access.seat_in_play(state, member, id)
   if from == seat.name {
     fail error.bad_request("An island can't ask itself.", code: "own_island")
   }
 
-  other = state.islands.get((id, from)) else fail error.not_found("No island has that name.")
+  other = access.named_island(state, id, from)
   reading = seat.island.ask(
     from, other, seat.game.settings.allowance,
   ) catch islands.AllowanceSpent(_) {
@@ -102,27 +99,13 @@ fn take_reading(edit state: State, member: Str, id: Str, from: Str) -> Reading {
   reading
 }
 
-// Saves a change to the caller's island, and replies with the island.
-fn change_island(
-  caller: SignedIn<Text>,
-  request: Request,
-  id: Str,
-  for_day: NightCount? = none,
-  change: fn(edit Island) fails islands.NoSuchClock | error.Error,
-) -> Response {
-  database.write(request, caller, (state, tx) => {
-    var seat = access.seat(state, tx.user_id, id)
-    access.check_not_over(seat.game)
-    change(edit seat.island) catch islands.NoSuchClock(_) {
-      fail error.not_found("Your island has no such clock.")
-    }
-
-    // Every other refusal comes before this one.
-    if for_day is some(day) { access.check_is_today(seat.game, day) }
-    state.islands.put((id, seat.name), seat.island)
-    http.json_of(200, describe(id, seat))
-  })
+// Saves the island as it is in `seat`, and replies with it.
+fn save_island(edit state: State, id: Str, seat: Seat) -> Response {
+  state.islands.put((id, seat.name), seat.island)
+  http.json_of(200, describe(id, seat))
 }
+
+fn no_such_clock() -> error.Error { error.not_found("Your island has no such clock.") }
 
 data Adjustment is Json { correction: Correction?, trim: Trim? }
 
@@ -133,16 +116,27 @@ fn adjust_clock(
   kind: Kind,
   wanted: Adjustment,
 ) -> Response {
-  change_island(caller, request, id, island => island.adjust(kind, wanted.correction, wanted.trim))
+  Adjustment { correction, trim } = wanted
+  database.write(request, caller, (state, tx) => {
+    var seat = access.seat_in_play(state, tx.user_id, id)
+    seat.island.adjust(kind, correction, trim) catch NoSuchClock(_) { fail no_such_clock() }
+    save_island(edit state, id, seat)
+  })
 }
 
 fn step_clock(caller: SignedIn<Text>, request: Request, id: Str, kind: Kind) -> Response {
   claim before Island.step(_, stepped) { stepped == kind }
 
-  change_island(caller, request, id, island => {
-    island.step(kind) catch CannotStep(why) {
-      fail error.conflict(explain(why), code: "cannot_step")
+  database.write(request, caller, (state, tx) => {
+    var seat = access.seat_in_play(state, tx.user_id, id)
+    seat.island.step(kind) catch refusal {
+      match refusal {
+        NoSuchClock(_) => fail no_such_clock()
+        CannotStep(why) => fail error.conflict(explain(why), code: "cannot_step")
+      }
     }
+
+    save_island(edit state, id, seat)
   })
 }
 
@@ -158,8 +152,12 @@ data Claiming is Json { clock: Kind, margin: Span, day: NightCount? }
 
 fn make_claim(caller: SignedIn<Text>, request: Request, id: Str, claiming: Claiming) -> Response {
   Claiming { clock, margin, day } = claiming
-  change_island(caller, request, id, for_day: day, island => island.make_claim(Claim {
-    clock,
-    margin,
-  }))
+  database.write(request, caller, (state, tx) => {
+    var seat = access.seat_in_play(state, tx.user_id, id)
+    seat.island.make_claim(Claim { clock, margin }) catch NoSuchClock(_) { fail no_such_clock() }
+
+    // Every other refusal comes before this one.
+    if day is some(meant) { access.check_is_today(seat.game, meant) }
+    save_island(edit state, id, seat)
+  })
 }
