@@ -4,7 +4,7 @@
 import json { Json }
 import server/store
 import ./by_hand
-import ./island_time { longest_night, shortest_night }
+import ./island_time { evening, longest_night, shortest_night }
 import ./ranges { Bounds, Range, Span, Tick, ticks_per_day }
 
 // `per_degree` is added to the rate for each degree above `mild`, and `per_day` for each day of
@@ -28,7 +28,7 @@ pub const forecast_error = 3
 fn Kind.slack(self) -> Int { @wander + forecast_error * @per_degree.abs() }
 
 // A correction is fed in at one tick in this many, which is the 500 ppm of a real kernel.
-pub const slew_period = 2_000
+const slew_period = 2_000
 
 pub type Temperature = Int where 0 <= it <= 40
 pub type Correction = Int where -ticks_per_day <= it <= ticks_per_day
@@ -94,7 +94,7 @@ pub fn Timepiece.set_right(edit self, true_time: Tick) { @adjust(true_time - @fa
 pub type CannotStep = already_stepped | no_correction | backward | past_holdover | no_holdover
 
 // A step can't be taken back, so it may overshoot by no more than an evening's correction can undo.
-const max_overshoot = 5_400
+const max_overshoot = evening / slew_period
 
 // Whether it's `was` with all of its correction put in: it's set to the same time, it has used its
 // step, and nothing else has changed.

@@ -25,7 +25,7 @@ pub table Lighthouse | distance: Int {
 }
 
 // All players are equally far from everything, so that none has a better seat.
-pub const player_distance = 10
+const player_distance = 10
 
 type Forecast = Int where coldest <= it <= hottest
 const coldest = 5

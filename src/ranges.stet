@@ -19,14 +19,12 @@ pub fn Range.width(self) -> Int { @latest - @earliest }
 
 pub fn Range.middle(self) -> Tick { @earliest + @width() / 2 }
 
-pub fn Range.overlaps(self, other: Range) -> Bool {
-  @earliest <= other.latest and other.earliest <= @latest
-}
-
 // The width of the part that they share, which is negative if there's a gap between them.
 pub fn Range.overlap_with(self, other: Range) -> Int {
   min(@latest, other.latest) - max(@earliest, other.earliest)
 }
+
+pub fn Range.overlaps(self, other: Range) -> Bool { @overlap_with(other) >= 0 }
 
 pub fn around(middle: Tick, margin: Span) -> Range {
   Range { earliest: middle - margin, latest: middle + margin }
@@ -54,11 +52,11 @@ pub fn on_arrival(said: Range, round_trip: Span) -> Range {
   Range { earliest: said.earliest, latest: said.latest + round_trip }
 }
 
-pub const best_points = 1_000
+const best_points = 1_000
 pub const miss_points = -500
 
 // A range of this width earns half of the best score.
-pub const half_points_width = 100
+const half_points_width = 100
 
 pub fn points(claimed: Range, true_time: Tick) -> Int {
   claim if claimed.earliest <= true_time <= claimed.latest {

@@ -20,8 +20,9 @@ fn games_look_alike(a: Game, b: Game) -> Bool {
     == (b.host, b.invitation, b.settings, b.nights_scored, b.ends_at)
 }
 
-// This leaves out a clock's bias, and the fault that a spoil gave it. `State.rules` proves that
-// no secret is ever put in what it has learned, or in its holdover.
+// This leaves out a clock's bias, and the fault that a spoil gave it. It also leaves out
+// `was_stepped_today`, which is no secret, but which no GET shows. `State.rules` proves that no
+// secret is ever put in what it has learned, or in its holdover.
 fn clocks_look_alike(a: Timepiece, b: Timepiece) -> Bool {
   (a.kind, a.face, a.age, a.correction, a.trim) == (b.kind, b.face, b.age, b.correction, b.trim)
     and (a.learned_bias, a.holdover) == (b.learned_bias, b.holdover)
