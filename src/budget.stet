@@ -51,6 +51,8 @@ spec fn ClockBudget.is_of(self, clock: Timepiece, forecast: Int, majority: Range
 
 pub fn describe(id: Str, seat: Seat) -> Budget {
   claim result.clocks.size == seat.island.clocks.size
+
+  // It goes by the same forecast and majority that the player's island shows.
   claim if island_view.describe(id, seat) returns shown {
     every at in 0..result.clocks.size {
       result.clocks[at].is_of(seat.island.clocks[at], shown.forecast, shown.agreement?.majority)
@@ -58,7 +60,7 @@ pub fn describe(id: Str, seat: Seat) -> Budget {
   }
 
   island = seat.island
-  majority = island_view.describe(id, seat).agreement?.majority
+  majority = island_view.describe_agreement(island.readings)?.majority
   Budget { clocks: island.clocks.map(clock => describe_clock(clock, island.forecast, majority)) }
 }
 

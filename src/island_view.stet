@@ -162,7 +162,7 @@ pub fn describe(id: Str, seat: Seat) -> IslandView {
   }
 }
 
-fn describe_agreement(readings: [Reading]) -> AgreementView? {
+pub fn describe_agreement(readings: [Reading]) -> AgreementView? {
   voters = links.one_for_each_island(readings)
   found = try agreement.find(voters.map(voter => voter.range))
   AgreementView {
