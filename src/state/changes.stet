@@ -78,6 +78,12 @@ pub fn State.overlong_days(self, now: Moment) -> List<Text> {
 pub fn State.cap_some_days(edit self, now: Moment) -> Bool {
   ids = @overlong_days(now)
   for id in ids {
+    // Capping a day twice is the same as capping it once.
+    invariant every key: Text {
+      @games.row(key) == (old @games).row(key)
+        or ((old @games).row(key) is some(was) and @games.row(key) == was.with_day_capped(now))
+    }
+
     game = @games.get(id) else panic("a game that's in an index is stored")
     @games.put(id, game.with_day_capped(now))
   }

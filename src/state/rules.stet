@@ -79,9 +79,9 @@ pub State is saved_state.Stored {
 
     // These are only proved, and never run. Only a test that breaks a rule may skip them.
     if not tx.skips_proof {
-      proved require if before.is_valid() { after.is_valid() }
       proved require if before.is_valid() { is_apart }
       proved require if before.is_valid() { in_allowance }
+      proved require if before.is_valid() { after.is_valid() }
       proved require if before.clocks_are_sound() { after.clocks_are_sound() }
       proved require every_island_is_scored(before, after)
       proved require true_time_stands_by_day(before, after)
@@ -174,12 +174,12 @@ fn only_host_changes(before: State, after: State, member: Str, time: Moment) -> 
 }
 
 // The day's time was up, its `night` fell, and no new spoil was slipped in.
-fn is_due_nightfall(was: Game, now: read Game?, night: Int?, time: Moment) -> Bool {
+fn is_due_nightfall(was: Game, now: Game?, night: Int?, time: Moment) -> Bool {
   was.ends_at is some(due) and due <= time and night is not none and now?.spoil_target() is none
 }
 
 // The day had more than its length left, and now has just that. Nothing else has changed.
-fn is_capped_day(was: Game, now: read Game?, time: Moment) -> Bool {
+fn is_capped_day(was: Game, now: Game?, time: Moment) -> Bool {
   a_day_away = time + Duration.from_seconds(was.settings.day_seconds)
   was.ends_at is some(due)
     and due > a_day_away
@@ -188,7 +188,7 @@ fn is_capped_day(was: Game, now: read Game?, time: Moment) -> Bool {
 }
 
 // The spoil's island is gone, and so is the spoil. Nothing else has changed.
-fn is_lapsed_spoil(was: Game, now: read Game?, after: State, id: Str) -> Bool {
+fn is_lapsed_spoil(was: Game, now: Game?, after: State, id: Str) -> Bool {
   was.spoil_target() is some(name)
     and not after.islands.has((id, name))
     and now == was.without_spoil()
