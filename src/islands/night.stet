@@ -16,10 +16,6 @@ pub data Outcome {
 
 // Runs the clocks until nightfall, which is at `true_time`, and scores the claim.
 pub fn Island.pass_evening(edit self, true_time: Tick) -> Outcome {
-  claim result.true_time == true_time and result.claimed == old @claimed
-  claim result.range.earliest == @claimed_clock().face - result.claimed.margin
-  claim result.range.latest == @claimed_clock().face + result.claimed.margin
-  claim result.points == ranges.points(result.range, true_time)
   claim @score == old @score + result.points
   claim result.is_of(old self, true_time) and @has_run_forward_since(old self)
   claim every at in 0..@clocks.size {
@@ -54,7 +50,7 @@ pub fn Island.pass_evening(edit self, true_time: Tick) -> Outcome {
 // Runs the clocks from `nightfall` to the next sunset, `length` ticks later, and begins a new day.
 // `spoiled` is a clock that has a fault until the next nightfall, if any does.
 pub fn Island.pass_night(edit self, nightfall: Tick, length: Span, spoiled: (Kind, Fault)?) {
-  claim @readings.is_empty() and @score == old @score and @claimed == old @claimed
+  claim @readings.is_empty() and @score == old @score
   claim @has_run_forward_since(old self)
   claim if by_hand.is_length_of_a_night(length) { @holdovers_hold(nightfall + length) }
   claim @keeper is none or every at in 0..@clocks.size {

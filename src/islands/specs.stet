@@ -77,11 +77,9 @@ pub spec fn Outcome.is_of(self, island: Island, nightfall: Int) -> Bool {
     and (every at in 0..@clocks.size {
       @clocks[at].is_of(island.clocks[at], island.forecast, nightfall)
     })
-    and any clock in @clocks {
-      clock.kind == @claimed.clock
-        and @range.earliest == nightfall + clock.error - @claimed.margin
-        and @range.latest == nightfall + clock.error + @claimed.margin
-    }
+    and island.clocks.find_where(clock => clock.kind == @claimed.clock) is some(claimed)
+    and @range.earliest == nightfall + @clocks[claimed].error - @claimed.margin
+    and @range.latest == nightfall + @clocks[claimed].error + @claimed.margin
 }
 
 // Whether `now` is what the evening in this report has made of the clock `was`.
